@@ -1,0 +1,3 @@
+# dupetypes
+
+Finds the definitions in a collection of recursive schemas that have the same shape, and merges them.

@@ -1,0 +1,4 @@
+// Finds the definitions in a collection of recursive schemas that have the same shape, and merges
+// them.
+
+pub module
