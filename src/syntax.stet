@@ -1,0 +1,80 @@
+// Definitions as their authors write them, and how they're printed.
+
+import json
+
+pub type Primitive = any | null | bool | int | number | text
+
+pub type Type =
+  | primitive(Primitive)
+  | named(Text)
+  | nullable(Type)
+  | list(Type)
+  | map(Type)
+  | tuple(List<Type>)
+  | record(List<Field>)
+  | variant(List<Case>)
+  | enum(List<Text>)
+
+pub data Field { name: Text, holds: Type, is_optional: Bool = false }
+pub data Case { name: Text, holds: Type }
+
+// A distinct type accepts what its body does, but has a shape of its own.
+pub data Definition { name: Text, body: Type, is_distinct: Bool = false }
+
+// A name that has other characters is written as a JSON string.
+pub const word_characters = ascii_set_where(c => c.is_letter() or c.is_digit() or c is '_' | '.')
+
+const keywords: List<Text> = ["distinct", "enum", "map", "variant"]
+
+pub fn is_keyword(word: Str) -> Bool { keywords.has(word) or Primitive.from_name(word) is not none }
+
+pub Type is Shown {
+  fn text(self) -> Text {
+    match self {
+      :primitive(primitive) => primitive.name
+      :named(name) => type_name_text(name)
+      :nullable(inner) => "?{inner}"
+      :list(item) => "[{item}]"
+      :map(value) => "map<{value}>"
+      :tuple(items) => "({items.map(item => item.text()).join(", ")})"
+      :record(fields) => braced(fields.map(field_text))
+      :variant(cases) => "variant {braced(cases.map(case_text))}"
+      :enum(choices) => "enum {braced(choices.map(choice => label_text(choice)))}"
+    }
+  }
+}
+
+pub Definition is Shown {
+  fn text(self) -> Text {
+    "{if @is_distinct { "distinct " } else { "" }}{type_name_text(@name)} = {@body}"
+  }
+}
+
+// Returns a line for each definition.
+pub fn definitions_text(definitions: [Definition]) -> Text {
+  var text = ""
+  for definition in definitions { text.add("{definition}\n") }
+  text
+}
+
+// Returns the name of a field, a case or an enum's choice, in quotes if it needs them.
+pub fn label_text(name: Str) -> Text {
+  is_word = not name.is_empty() and name.bytes.all(byte => word_characters.has(byte))
+  if is_word { name } else { quoted(name) }
+}
+
+pub fn type_name_text(name: Str) -> Text {
+  if is_keyword(name) { quoted(name) } else { label_text(name) }
+}
+
+pub fn quoted(name: Str) -> Text { json.encode(name) }
+
+fn field_text(field: Field) -> Text {
+  "{label_text(field.name)}{if field.is_optional { "?" } else { "" }}: {field.holds}"
+}
+
+fn case_text(case: Case) -> Text { "{label_text(case.name)}: {case.holds}" }
+
+fn braced(members: [Text]) -> Text {
+  if members.is_empty() { "\{}" } else { "\{ {members.join(", ")} }" }
+}
