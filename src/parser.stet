@@ -1,0 +1,136 @@
+// Reads the notation that syntax.stet prints.
+
+import json
+import scan { ParseError, Scanner }
+import ./syntax { Case, Definition, Field, Primitive, Type, is_keyword, word_characters }
+
+// This protects the stack. It counts the levels inside one definition, and not those behind a name.
+pub const max_nesting = 1000
+
+const quote_or_backslash = ascii_set("\"\\")
+
+pub fn parse_definitions(text: Str) -> List<Definition> fails ParseError {
+  var input = scan.new(text, scan.Comments { line: "#" }), definitions = List<Definition>()
+  while input.skip_to_token() is not none {
+    is_distinct = input.eat_keyword("distinct", word_characters)
+    name = parse_type_name(edit input, "a type's name")
+    input.expect_token("=")
+    body = parse_type(edit input) catch TooDeep(_) {
+      fail input.error("a definition is nested more than {max_nesting} levels deep")
+    }
+
+    definitions.push(Definition { name, body, is_distinct })
+  }
+
+  definitions
+}
+
+fn parse_type(edit input: Scanner) -> Type {
+  max_depth max_nesting
+
+  if input.eat_token("?") { return :nullable(parse_type(edit input)) }
+
+  if input.eat_token("[") {
+    item = parse_type(edit input)
+    input.expect_token("]")
+    return :list(item)
+  }
+
+  if input.eat_token("(") {
+    var items = List<Type>()
+    while has_member(edit input, items.size, ")") { items.push(parse_type(edit input)) }
+    return :tuple(items)
+  }
+
+  if input.eat_token("\{") {
+    var fields = List<Field>()
+    while has_member(edit input, fields.size, "}") {
+      name = parse_name(edit input, "a field's name")
+      is_optional = input.eat_token("?")
+      input.expect_token(":")
+      fields.push(Field { name, holds: parse_type(edit input), is_optional })
+    }
+
+    return :record(fields)
+  }
+
+  if input.eat_keyword("map", word_characters) {
+    input.expect_token("<")
+    value = parse_type(edit input)
+    input.expect_token(">")
+    return :map(value)
+  }
+
+  if input.eat_keyword("variant", word_characters) {
+    input.expect_token("\{")
+    var cases = List<Case>()
+    while has_member(edit input, cases.size, "}") {
+      name = parse_name(edit input, "a case's name")
+      input.expect_token(":")
+      cases.push(Case { name, holds: parse_type(edit input) })
+    }
+
+    return :variant(cases)
+  }
+
+  parse_leaf(edit input)
+}
+
+fn parse_leaf(edit input: Scanner) -> Type {
+  if input.eat_keyword("enum", word_characters) {
+    input.expect_token("\{")
+    var choices = List<Text>()
+    while has_member(edit input, choices.size, "}") {
+      choices.push(parse_name(edit input, "a choice"))
+    }
+
+    return :enum(choices)
+  }
+
+  for primitive in Primitive.all {
+    if input.eat_keyword(primitive.name, word_characters) { return :primitive(primitive) }
+  }
+
+  :named(parse_type_name(edit input, "a type"))
+}
+
+// Consumes the comma before a list's next member, or else the end of the list.
+fn has_member(edit input: Scanner, count_so_far: Size, closer: Str) -> Bool {
+  if input.eat_token(closer) { return false }
+  if count_so_far == 0 { return true }
+  if not input.eat_token(",") { fail input.error("expected , or {closer}") }
+  not input.eat_token(closer)
+}
+
+fn parse_type_name(edit input: Scanner, wanted: Str) -> Text {
+  is_quoted = input.skip_to_token() == '"'
+  start = input.offset()
+  name = parse_name(edit input, wanted)
+  if not is_quoted and is_keyword(name) {
+    fail input.error_at(start, "{name} is a keyword, so as a type's name it needs quotes")
+  }
+
+  name
+}
+
+fn parse_name(edit input: Scanner, wanted: Str) -> Text {
+  if input.skip_to_token() == '"' { return parse_quoted(edit input) }
+  word = input.eat_word(word_characters)
+  if word.is_empty() { fail input.error("expected {wanted}") }
+  word
+}
+
+fn parse_quoted(edit input: Scanner) -> Text {
+  start = input.offset()
+  input.expect_token("\"")
+  _ = input.eat_until_one_of(quote_or_backslash)
+  while input.eat("\\") {
+    _ = input.next()
+    _ = input.eat_until_one_of(quote_or_backslash)
+  }
+
+  if not input.eat("\"") { fail input.error_at(start, "this quote is never closed") }
+
+  json.try_decode<Text>(input.text_since(start))
+    else fail input.error_at(start, "a name in quotes has to be a valid JSON string")
+}
