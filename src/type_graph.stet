@@ -1,0 +1,42 @@
+// Types as a graph, in which names have become edges and the order of fields is gone.
+
+import ./syntax { Primitive }
+
+pub data Label { name: Text, is_optional: Bool }
+
+// All that a type says apart from the types inside it. Each list is sorted by name, so two types
+// have the same shape if they have equal heads, and their parts have the same shapes in turn.
+pub type Head =
+  | primitive(Primitive)
+  | enum(List<Text>)
+  | distinct(Text)
+  | nullable
+  | list
+  | map
+  | tuple(Size)
+  | record(List<Label>)
+  | variant(List<Text>)
+
+pub fn Head.part_count(self) -> Size {
+  match self {
+    :primitive(_) | :enum(_) => 0
+    :distinct(_) | :nullable | :list | :map => 1
+    :tuple(size) => size
+    :record(labels) => labels.size
+    :variant(names) => names.size
+  }
+}
+
+// A wrapper's part describes the same value as it does, and not a value inside that one.
+pub fn Head.is_wrapper(self) -> Bool { self is :distinct(_) | :nullable }
+
+// A part is the index of another node.
+pub data Node { head: Head, parts: List<Size> } where parts.size == head.part_count()
+
+// A wrapper comes after its part, so that unwrapping always ends.
+pub data TypeGraph { nodes: List<Node> }
+  where every at, node in nodes {
+    every part in node.parts {
+      part < if node.head.is_wrapper() { at } else { nodes.size }
+    }
+  }
