@@ -3,18 +3,57 @@
 
 pub module
 
+import json
 import scan
+import ./src/linker
 import ./src/parser
 import ./src/syntax
+import ./src/values
 
 pub type Definition = syntax.Definition
 pub type Type = syntax.Type
 pub type Primitive = syntax.Primitive
 pub type Field = syntax.Field
 pub type Case = syntax.Case
+pub type SchemaError = linker.SchemaError
+pub type Mention = linker.Mention
 
 // Reads definitions in the notation that README.md describes. They may refer to types that are
 // defined elsewhere.
 pub fn parse_definitions(text: Str) -> List<Definition> fails scan.ParseError {
   parser.parse_definitions(text)
 }
+
+// Reads a complete schema.
+pub fn parse(text: Str) -> Schema fails scan.ParseError | SchemaError {
+  Schema.new(parse_definitions(text))
+}
+
+// A collection of definitions that refer only to each other.
+pub type Schema { pub readonly definitions: List<Definition>, linked: linker.Linked }
+
+// Returns the definitions in the notation that `parse` reads.
+pub Schema is Shown {
+  fn text(self) -> Text { syntax.definitions_text(@definitions) }
+}
+
+// A call asked about a type that the schema doesn't define.
+pub data UnknownType { name: Text }
+
+pub UnknownType is Shown {
+  fn text(self) -> Text {
+    "the schema has no type named {syntax.type_name_text(@name)}"
+  }
+}
+
+pub fn Schema.new(take definitions: List<Definition>) -> Schema fails SchemaError {
+  linked = linker.link(definitions)
+  Schema { definitions, linked }
+}
+
+// Whether a JSON value is one of a type's values.
+pub fn Schema.accepts(self, name: Str, value: json.Tree) -> Bool fails UnknownType {
+  values.accepts(@linked.graph, @root(name), value)
+}
+
+fn Schema.root(self, name: Str) -> Size { @linked.roots.get(name) else fail UnknownType { name } }

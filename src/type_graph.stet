@@ -27,6 +27,21 @@ pub fn Head.part_count(self) -> Size {
   }
 }
 
+// Returns the position among the parts of a record's field or a variant's case.
+pub fn Head.position_of(self, name: Str) -> Size? {
+  match self {
+    :record(labels) => {
+      at = labels.partition_point(label => label.name < name)
+      if at < labels.size and labels[at].name == name { at } else { none }
+    }
+    :variant(names) => {
+      at = names.partition_point(other => other < name)
+      if at < names.size and names[at] == name { at } else { none }
+    }
+    else => none
+  }
+}
+
 // A wrapper's part describes the same value as it does, and not a value inside that one.
 pub fn Head.is_wrapper(self) -> Bool { self is :distinct(_) | :nullable }
 

@@ -1,0 +1,47 @@
+import dupetypes { Schema, UnknownType }
+import random
+import ./model
+import ./samples { random_definitions, random_value, tree }
+
+fn accepts(written: Str, value: Str) -> Bool {
+  dupetypes.parse("A = {written}").accepts("A", tree(value))
+}
+
+test "an int is a number of any size with no fraction or exponent" {
+  expect accepts("int", each("0", "-12", "123456789012345678901234567890"))
+  expect not accepts("int", each("1.0", "1e3", "1E-3", `"1"`, `"9007199254740993"`, "null"))
+}
+
+test "a record has its required fields, and no unknown ones" {
+  record = `{ b: int, a?: text }`
+  expect accepts(record, each(`{"b":1}`, `{"b":1,"a":""}`))
+  expect not accepts(record, each(`{"a":""}`, `{"b":1,"a":null}`, `{"b":1,"c":1}`, "[]"))
+}
+
+test "a variant's value has exactly one member" {
+  variant = `variant { left: int, right: null }`
+  expect accepts(variant, each(`{"left":1}`, `{"right":null}`))
+  expect not accepts(variant, each(`{}`, `{"left":1,"right":null}`, `{"right":1}`, `{"up":1}`))
+}
+
+test "recursion is followed to the end of the value" {
+  expect accepts("?(int, A)", "[1,[2,[3,null]]]")
+  expect not accepts("?(int, A)", "[1,[2,[3]]]")
+}
+
+test "an unknown type is refused" {
+  expect dupetypes.parse("A = any").accepts("B", :null) fails UnknownType { name: "B" }
+}
+
+test "it agrees with the model" (seed: u64) {
+  var rng = random.new(seed)
+  definitions = random_definitions(edit rng)
+  schema = Schema.new(definitions)
+  for definition in definitions {
+    for _ in 0..5 {
+      value = random_value(edit rng, definitions, definition.body, 4)
+      expect schema.accepts(definition.name, value)
+        == model.accepts(definitions, definition.body, value)
+    }
+  }
+}
