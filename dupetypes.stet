@@ -7,6 +7,7 @@ import json
 import scan
 import ./src/linker
 import ./src/parser
+import ./src/refinement
 import ./src/syntax
 import ./src/values
 
@@ -30,7 +31,11 @@ pub fn parse(text: Str) -> Schema fails scan.ParseError | SchemaError {
 }
 
 // A collection of definitions that refer only to each other.
-pub type Schema { pub readonly definitions: List<Definition>, linked: linker.Linked }
+pub type Schema {
+  pub readonly definitions: List<Definition>,
+  linked: linker.Linked,
+  shapes: refinement.Shapes,
+}
 
 // Returns the definitions in the notation that `parse` reads.
 pub Schema is Shown {
@@ -48,12 +53,27 @@ pub UnknownType is Shown {
 
 pub fn Schema.new(take definitions: List<Definition>) -> Schema fails SchemaError {
   linked = linker.link(definitions)
-  Schema { definitions, linked }
+  shapes = refinement.find_shapes(linked.graph)
+  Schema { definitions, linked, shapes }
 }
 
 // Whether a JSON value is one of a type's values.
 pub fn Schema.accepts(self, name: Str, value: json.Tree) -> Bool fails UnknownType {
   values.accepts(@linked.graph, @root(name), value)
+}
+
+// Returns each group of two or more names that have one shape, in the order of their definitions.
+pub fn Schema.duplicates(self) -> List<List<Text>> {
+  var groups = Map<Size, List<Text>>()
+  for definition in @definitions {
+    groups.get_or_insert(@shape_of(definition), []).push(definition.name)
+  }
+
+  groups.values().filter(names => names.size > 1)
+}
+
+fn Schema.shape_of(self, definition: Definition) -> Size {
+  @shapes.shape_of[@linked.roots[definition.name]]
 }
 
 fn Schema.root(self, name: Str) -> Size { @linked.roots.get(name) else fail UnknownType { name } }

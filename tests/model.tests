@@ -42,3 +42,57 @@ pub fn accepts(definitions: [Definition], written: Type, value: Tree) -> Bool {
     })
   }
 }
+
+// Follows names, up to a distinct type or to one that's spelled out.
+pub fn resolved(definitions: [Definition], written: Type) -> Type {
+  :named(name) = written else return written
+  definition = definition_of(definitions, name)
+  if definition.is_distinct { written } else { resolved(definitions, definition.body) }
+}
+
+// What a resolved type says of itself, and the types inside it, by the step that leads to each.
+pub data Surface { facts: Set<Text>, inside: Map<Text, Type> = Map() }
+
+pub fn surface(written: Type) -> Surface {
+  match written {
+    :named(name) => of_kind("distinct {name}", [])
+    :primitive(primitive) => of_kind(primitive.name, [])
+    :nullable(inner) => of_kind("nullable", [("!", inner)])
+    :list(inner) => of_kind("list", [("[]", inner)])
+    :map(inner) => of_kind("map", [("\{}", inner)])
+    :tuple(items) => of_kind("tuple", List.filled_by(items.size, at => ("[{at}]", items[at])))
+    :variant(cases) => of_kind("variant", cases.map(case => (":{case.name}", case.holds)))
+    :enum(choices) => Surface { facts: Set.of(choices.map(choice => "={choice}") + ["enum"]) }
+    :record(fields) => {
+      var found = of_kind("record", fields.map(field => (".{field.name}", field.holds)))
+      for field in fields {
+        if field.is_optional { found.facts.add("optional {field.name}") }
+      }
+
+      found
+    }
+  }
+}
+
+fn of_kind(kind: Str, take inside: List<(Text, Type)>) -> Surface {
+  Surface { facts: Set.of(inside.map(((step, _)) => step) + [kind]), inside: Map.of_pairs(inside) }
+}
+
+// Unrolls two types side by side. Returns how many steps down they first differ, if they ever do.
+pub fn depth_of_difference(definitions: [Definition], left: Str, right: Str) -> Int? {
+  var seen = Set<(Type, Type)>(), queue = Deque<(Type, Type, Int)>()
+  queue.push_back((:named(left), :named(right), 0))
+  while queue.pop_front() is some((one, other, depth)) {
+    if not seen.add((one, other)) { continue }
+    first = surface(resolved(definitions, one))
+    second = surface(resolved(definitions, other))
+    if first.facts != second.facts { return depth }
+    for step, inner in first.inside { queue.push_back((inner, second.inside[step], depth + 1)) }
+  }
+
+  none
+}
+
+pub fn is_same_shape(definitions: [Definition], left: Str, right: Str) -> Bool {
+  depth_of_difference(definitions, left, right) is none
+}

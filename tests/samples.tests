@@ -105,3 +105,89 @@ pub fn random_value(edit rng: Rng, definitions: [Definition], written: Type, dep
 
   object
 }
+
+// Returns definitions of T0, T1 and so on, and a disguised copy of each, such as CopyT0. A copy has
+// its members shuffled and some references unrolled. In half of the samples, some have slips too.
+pub fn look_alikes(edit rng: Rng) -> List<Definition> {
+  originals = random_definitions(edit rng)
+  var definitions =
+    originals + copies(edit rng, originals, if rng.chance(0.5) { 0.05 } else { 0.0 })
+  rng.shuffle(edit definitions)
+  definitions
+}
+
+// A distinct type's copy is an alias of it.
+pub fn copies(edit rng: Rng, originals: [Definition], slip_odds: F64) -> List<Definition> {
+  originals.map(original => {
+    body = if original.is_distinct {
+      :named(original.name)
+    } else {
+      disguised(edit rng, originals, original.body, slip_odds, 2)
+    }
+
+    Definition { name: "Copy{original.name}", body }
+  })
+}
+
+fn disguised(
+  edit rng: Rng,
+  originals: [Definition],
+  written: Type,
+  slip_odds: F64,
+  unrolls: Int,
+) -> Type {
+  if rng.chance(slip_odds) { return random_type(edit rng, 1, originals.size, 0) }
+
+  var result = copy written
+  match edit result {
+    :named(name) => {
+      target = model.definition_of(originals, name)
+      if unrolls > 0 and not target.is_distinct and rng.chance(0.3) {
+        return disguised(edit rng, originals, target.body, slip_odds, unrolls - 1)
+      }
+
+      if rng.chance(0.8) { name = "Copy{name}" }
+    }
+    :primitive(_) => {}
+    :enum(choices) => rng.shuffle(edit choices)
+    :nullable(inner) | :list(inner) | :map(inner) =>
+      inner = disguised(edit rng, originals, inner, slip_odds, unrolls)
+    :tuple(items) =>
+      items = items.map(item => disguised(edit rng, originals, item, slip_odds, unrolls))
+    :record(fields) => {
+      rng.shuffle(edit fields)
+      for edit field in fields {
+        field.holds = disguised(edit rng, originals, field.holds, slip_odds, unrolls)
+        if rng.chance(slip_odds) { field.is_optional = not field.is_optional }
+      }
+    }
+    :variant(cases) => {
+      rng.shuffle(edit cases)
+      for edit case in cases {
+        case.holds = disguised(edit rng, originals, case.holds, slip_odds, unrolls)
+      }
+    }
+  }
+
+  result
+}
+
+// Returns records that differ only in where their two fields lead, apart from a few that have a
+// third. Telling them apart takes many rounds of refinement.
+pub fn tangle(edit rng: Rng) -> List<Definition> {
+  count = rng.between(2, 14)
+  List.filled_by(count, at => {
+    var fields: List<Field> = [
+      Field { name: "a", holds: :named("T{rng.below(count)}") },
+      Field { name: "b", holds: :named("T{if rng.chance(0.7) { at } else { rng.below(count) }}") },
+    ]
+
+    if rng.chance(0.2) { fields.push(Field { name: "c", holds: :primitive(:int) }) }
+    Definition { name: "T{at}", body: :record(fields) }
+  })
+}
+
+pub fn sample(seed: u64) -> List<Definition> {
+  var rng = random.new(seed)
+  if rng.chance(0.7) { look_alikes(edit rng) } else { tangle(edit rng) }
+}
