@@ -8,6 +8,7 @@ import scan
 import ./src/linker
 import ./src/parser
 import ./src/refinement
+import ./src/renaming
 import ./src/syntax
 import ./src/values
 
@@ -70,6 +71,36 @@ pub fn Schema.duplicates(self) -> List<List<Text>> {
   }
 
   groups.values().filter(names => names.size > 1)
+}
+
+// `renames` leads from every old name to its name in the new schema, which may be the same.
+pub data Merged { schema: Schema, renames: Map<Text, Text> }
+
+// Keeps one definition of each shape, and points all references at it.
+pub fn Schema.merge(self) -> Merged {
+  renames = @kept_names()
+  var kept = List<Definition>()
+  for definition in @definitions {
+    if renames[definition.name] == definition.name {
+      kept.push(renaming.renamed(definition, renames))
+    }
+  }
+
+  schema = Schema.new(kept) catch e { panic("merging broke the schema: {e}") }
+  Merged { schema, renames }
+}
+
+// The first definition that spells a shape out is kept. An alias isn't, since it would come to
+// refer to itself.
+fn Schema.kept_names(self) -> Map<Text, Text> {
+  var keepers = Map<Size, Str>()
+  for definition in @definitions {
+    if not definition.is_alias() {
+      _ = keepers.get_or_insert(@shape_of(definition), definition.name)
+    }
+  }
+
+  Map<Text, Text>.of(@definitions, definition => (definition.name, keepers[@shape_of(definition)]))
 }
 
 fn Schema.shape_of(self, definition: Definition) -> Size {

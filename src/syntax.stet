@@ -21,6 +21,8 @@ pub data Case { name: Text, holds: Type }
 // A distinct type accepts what its body does, but has a shape of its own.
 pub data Definition { name: Text, body: Type, is_distinct: Bool = false }
 
+pub fn Definition.is_alias(self) -> Bool { not @is_distinct and @body is :named(_) }
+
 // A name that has other characters is written as a JSON string.
 pub const word_characters = ascii_set_where(c => c.is_letter() or c.is_digit() or c is '_' | '.')
 

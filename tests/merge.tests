@@ -1,0 +1,62 @@
+import dupetypes { Merged, Schema }
+import random
+import ./model
+import ./samples { random_value, sample }
+
+fn merged_text(text: Str) -> Text { dupetypes.parse(text).merge().schema.text() }
+
+test "the first of each shape is kept as it was written, with its references rewritten" {
+  Merged { schema, renames } = dupetypes.parse(
+    `Tree = { z: int, kids: [Node] }  Node = { kids: [Tree], z: int }  Pair = (Node, ?Node)`
+  ).merge()
+
+  expect schema.text() == "Tree = \{ z: int, kids: [Tree] }\nPair = (Tree, ?Tree)\n"
+  expect renames.into_list() == [("Tree", "Tree"), ("Node", "Tree"), ("Pair", "Pair")]
+}
+
+test "an alias gives way to the type that it names" {
+  expect merged_text("A = B  B = C  C = [A]") == "C = [C]\n"
+  expect merged_text("Uid = UserId  distinct UserId = int  Ids = [Uid]")
+    == "distinct UserId = int\nIds = [UserId]\n"
+}
+
+test "distinct types stay, and only their references change" {
+  expect merged_text("A = [int]  B = [int]  distinct C = B  distinct D = B")
+    == "A = [int]\ndistinct C = A\ndistinct D = A\n"
+}
+
+test "an empty schema stays empty" { expect merged_text("") == "" }
+
+test "merging never changes which values a type accepts" (seed: u64) {
+  var rng = random.new(seed)
+  before = sample(seed)
+  Merged { schema, renames } = Schema.new(before).merge()
+  for definition in before {
+    for _ in 0..3 {
+      value = random_value(edit rng, before, definition.body, 4)
+      expect model.accepts(schema.definitions, :named(renames[definition.name]), value)
+        == model.accepts(before, definition.body, value)
+    }
+  }
+}
+
+test "two names are merged exactly when they have one shape" (seed: u64) {
+  before = sample(seed)
+  Merged { schema, renames } = Schema.new(before).merge()
+  expect renames.keys() == before.map(definition => definition.name)
+  expect Set.of(renames.values()) == Set.of(schema.definitions.map(definition => definition.name))
+  for left, new_left in renames {
+    for right, new_right in renames {
+      expect (new_left == new_right) == model.is_same_shape(before, left, right)
+    }
+  }
+
+  expect schema.duplicates().is_empty() and schema.merge().schema.text() == schema.text()
+}
+
+test "a distinct type keeps its name and its mark" (seed: u64) {
+  before = sample(seed)
+  after = Schema.new(before).merge().schema.definitions
+  expect after.filter(it => it.is_distinct).map(it => it.name)
+    == before.filter(it => it.is_distinct).map(it => it.name)
+}
