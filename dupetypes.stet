@@ -5,6 +5,7 @@ pub module
 
 import json
 import scan
+import ./src/canonical
 import ./src/linker
 import ./src/parser
 import ./src/refinement
@@ -71,6 +72,13 @@ pub fn Schema.duplicates(self) -> List<List<Text>> {
   }
 
   groups.values().filter(names => names.size > 1)
+}
+
+// Returns text that two types have in common exactly when they have the same shape, even if they're
+// in different schemas. It's a schema itself, whose first definition is the type.
+pub fn Schema.canonical_text(self, name: Str) -> Text fails UnknownType {
+  shape = @shapes.shape_of[@root(name)]
+  syntax.definitions_text(canonical.canonical_definitions(@shapes.graph, shape))
 }
 
 // `renames` leads from every old name to its name in the new schema, which may be the same.

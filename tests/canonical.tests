@@ -1,0 +1,82 @@
+import dupetypes { Schema, UnknownType }
+import random
+import ./model
+import ./samples { copies, random_definitions, random_value, sample }
+
+fn canonical(text: Str) -> Text { dupetypes.parse(text).canonical_text("A") }
+
+test "names, order, unrolling and other definitions leave no trace" {
+  expect canonical(
+    each(
+      `A = { value: int, next: ?A }`,
+      `Other = [text]  A = { next: ?{ value: Id, next: Rest }, value: Id }  Id = int  Rest = ?A`,
+      `B = { next: ?A, value: int }  A = { value: int, next: ?B }`,
+    )
+  ) == "T0 = \{ next: ?T0, value: int }\n"
+}
+
+test "a shape that's mentioned twice is written once" {
+  expect canonical("A = variant \{ z: [text], y: (enum \{ b, a }, map<[text]>) }")
+    == "T0 = variant \{ y: (enum \{ a, b }, map<T1>), z: T1 }\nT1 = [text]\n"
+}
+
+test "a distinct type keeps its name, which no other shape is given" {
+  expect canonical("distinct A = [A]") == "distinct A = [A]\n"
+  expect canonical("A = (T0, T2, A)  distinct T0 = int  distinct T2 = int")
+    == "T1 = (T0, T2, T1)\ndistinct T0 = int\ndistinct T2 = int\n"
+}
+
+test "deep nesting is cut into definitions" {
+  expect canonical("A = [[[[[[[[[[[int]]]]]]]]]]]") == "T0 = [[[[[[[[[T1]]]]]]]]]\nT1 = [[int]]\n"
+}
+
+test "a type that doubles at each level has short text" {
+  var text = "A = D100  D0 = int"
+  for level in 1..=100 { text.add(" D{level} = (D{level - 1}, D{level - 1})") }
+  expect canonical(text).lines().size == 100
+}
+
+test "an unknown type is refused" { expect canonical("B = int") fails UnknownType { name: "A" } }
+
+test "two types have the same text exactly when they have one shape" (seed: u64) {
+  definitions = sample(seed)
+  schema = Schema.new(definitions)
+  texts = definitions.map(definition => (definition.name, schema.canonical_text(definition.name)))
+  for (left, left_text) in texts {
+    for (right, right_text) in texts {
+      expect (left_text == right_text) == model.is_same_shape(definitions, left, right)
+    }
+  }
+}
+
+test "a disguised copy in another schema has the same text, and so has a merged type" (seed: u64) {
+  var rng = random.new(seed)
+  originals = random_definitions(edit rng)
+  var mixed = originals + copies(edit rng, originals, 0.0)
+  rng.shuffle(edit mixed)
+
+  first = Schema.new(originals)
+  second = Schema.new(mixed)
+  merged = second.merge()
+  for original in originals {
+    text = first.canonical_text(original.name)
+    expect second.canonical_text("Copy{original.name}") == text
+    expect merged.schema.canonical_text(merged.renames[original.name]) == text
+  }
+}
+
+test "the text reads back as the same type" (seed: u64) {
+  var rng = random.new(seed)
+  definitions = sample(seed)
+  schema = Schema.new(definitions)
+  for definition in definitions {
+    text = schema.canonical_text(definition.name)
+    reread = dupetypes.parse(text)
+    root = reread.definitions[0]
+    expect reread.canonical_text(root.name) == text
+
+    value = random_value(edit rng, definitions, definition.body, 4)
+    expect model.accepts(reread.definitions, root.body, value)
+      == model.accepts(definitions, definition.body, value)
+  }
+}
