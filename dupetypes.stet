@@ -6,6 +6,7 @@ pub module
 import json
 import scan
 import ./src/canonical
+import ./src/difference
 import ./src/linker
 import ./src/parser
 import ./src/refinement
@@ -20,6 +21,8 @@ pub type Field = syntax.Field
 pub type Case = syntax.Case
 pub type SchemaError = linker.SchemaError
 pub type Mention = linker.Mention
+pub type Difference = difference.Difference
+pub type Step = difference.Step
 
 // Reads definitions in the notation that README.md describes. They may refer to types that are
 // defined elsewhere.
@@ -79,6 +82,11 @@ pub fn Schema.duplicates(self) -> List<List<Text>> {
 pub fn Schema.canonical_text(self, name: Str) -> Text fails UnknownType {
   shape = @shapes.shape_of[@root(name)]
   syntax.definitions_text(canonical.canonical_definitions(@shapes.graph, shape))
+}
+
+// Returns a shortest path to where two types differ, or none if they have the same shape.
+pub fn Schema.difference(self, left: Str, right: Str) -> Difference? fails UnknownType {
+  difference.between(@linked.graph, @shapes, @root(left), @root(right))
 }
 
 // `renames` leads from every old name to its name in the new schema, which may be the same.

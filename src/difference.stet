@@ -1,0 +1,178 @@
+// Finds where two types differ.
+
+import graph { UnionFind }
+import ./refinement { Shapes }
+import ./syntax { label_text, type_name_text }
+import ./type_graph { Head, Label, TypeGraph }
+
+// Leads from a type to one that's inside it.
+pub type Step = field(Text) | case(Text) | tuple_item(Size) | list_item | map_value | non_null
+
+// `path` can be followed in both types. `left` and `right` say in words what each has at its end.
+pub data Difference { path: List<Step>, left: Text, right: Text }
+
+pub Step is Shown {
+  fn text(self) -> Text {
+    match self {
+      :field(name) => ".{step_label(name)}"
+      :case(name) => ":{step_label(name)}"
+      :tuple_item(index) => "[{index}]"
+      :list_item => "[]"
+      :map_value => "\{}"
+      :non_null => "!"
+    }
+  }
+}
+
+// A field named a.b mustn't look like two steps.
+fn step_label(name: Str) -> Text {
+  if name.contains(".") { syntax.quoted(name) } else { label_text(name) }
+}
+
+pub Difference is Shown {
+  fn text(self) -> Text {
+    "at ${@path.map(step => step.text()).join("")}: {@left}, against {@right}"
+  }
+}
+
+pub fn between(types: TypeGraph, shapes: Shapes, left: Size, right: Size) -> Difference? {
+  if shapes.shape_of[left] == shapes.shape_of[right] { return none }
+
+  path = shortest_path(shapes.graph, shapes.shape_of[left], shapes.shape_of[right])
+  one = head_at(types, left, path) else panic("the path leaves the left type")
+  other = head_at(types, right, path) else panic("the path leaves the right type")
+  if one == other { panic("the path ends where the types agree") }
+  Difference { path, left: describe(one, other), right: describe(other, one) }
+}
+
+// A pair of shapes that one path reaches, and the visit and the part that it came from.
+data Visit { left: Size, right: Size, previous: Size, position: Size }
+
+// Returns a shortest path to where two different shapes have different heads.
+//
+// This is Hopcroft and Karp's search. It skips a pair if earlier pairs already chain its shapes
+// together, since a difference between them shows up no later in one of those. So it visits fewer
+// pairs than there are shapes, where trying them all could take the square of that.
+fn shortest_path(shapes: TypeGraph, left: Size, right: Size) -> List<Step> {
+  var visits: List<Visit> = [Visit { left, right, previous: 0, position: 0 }]
+  var chains = Chains {}, at: Size = 0
+  while at < visits.size {
+    visit = visits[at]
+    if chains.join(visit.left, visit.right) {
+      one = shapes.nodes[visit.left]
+      other = shapes.nodes[visit.right]
+      if one.head != other.head { return path_to(shapes, visits, at) }
+      for position, part in one.parts {
+        visits.push(Visit { left: part, right: other.parts[position], previous: at, position })
+      }
+    }
+
+    at += 1
+  }
+
+  panic("refinement separated two shapes that don't differ")
+}
+
+// Shapes are renumbered as they're met, so that a small search in a large schema stays small.
+type Chains { numbers: Set<Size> = Set(), sets: UnionFind = UnionFind.new() }
+
+// Returns false if the two were already joined.
+fn Chains.join(edit self, left: Size, right: Size) -> Bool {
+  left_number = @number_of(left)
+  right_number = @number_of(right)
+  @sets.union(left_number, right_number)
+}
+
+fn Chains.number_of(edit self, shape: Size) -> Size {
+  if @numbers.position(shape) is some(number) { return number }
+  @numbers.add(shape)
+  @numbers.size - 1
+}
+
+fn path_to(shapes: TypeGraph, visits: [Visit], end: Size) -> List<Step> {
+  var path = List<Step>(), at = end
+  while at > 0 {
+    Visit { previous, position, .. } = visits[at]
+    path.push(step_to(shapes.nodes[visits[previous].left].head, position))
+    at = previous
+  }
+
+  path.reverse()
+  path
+}
+
+fn step_to(head: Head, position: Size) -> Step {
+  match head {
+    :record(labels) => :field(labels[position].name)
+    :variant(names) => :case(names[position])
+    :tuple(_) => :tuple_item(position)
+    :list => :list_item
+    :map => :map_value
+    :nullable => :non_null
+    :distinct(_) => panic("two shapes have one distinct name")
+    :primitive(_) | :enum(_) => panic("a leaf has no parts")
+  }
+}
+
+// Returns the head at the end of a path, or none if the path can't be followed.
+fn head_at(types: TypeGraph, start: Size, path: [Step]) -> read Head? {
+  var at = start
+  for step in path {
+    at = types.nodes[at].parts[try part_for(types.nodes[at].head, step)]
+  }
+
+  types.nodes[at].head
+}
+
+fn part_for(head: Head, step: Step) -> Size? {
+  match (head, step) {
+    (:record(_), :field(name)) | (:variant(_), :case(name)) => head.position_of(name)
+    (:tuple(size), :tuple_item(index)) if index < size => index
+    (:list, :list_item) | (:map, :map_value) | (:nullable, :non_null) => 0
+    else => none
+  }
+}
+
+// Describes a head, in enough detail to tell it from the other one.
+fn describe(head: Head, other: Head) -> Text {
+  match head {
+    :primitive(primitive) => primitive.name
+    :distinct(name) => "the distinct type {type_name_text(name)}"
+    :nullable => "a nullable type"
+    :list => "a list"
+    :map => "a map"
+    :tuple(size) => "a tuple of {size.with_noun("item", "items")}"
+    :enum(ours) if other is :enum(theirs) => "an enum {member_in_dispute("choice", ours, theirs)}"
+    :enum(_) => "an enum"
+    :variant(ours) if other is :variant(theirs) =>
+      "a variant {member_in_dispute("case", ours, theirs)}"
+    :variant(_) => "a variant"
+    :record(ours) if other is :record(theirs) => "a record {field_in_dispute(ours, theirs)}"
+    :record(_) => "a record"
+  }
+}
+
+fn field_in_dispute(ours: [Label], theirs: [Label]) -> Text {
+  our_names = ours.map(label => label.name)
+  their_names = theirs.map(label => label.name)
+  if our_names != their_names { return member_in_dispute("field", our_names, their_names) }
+
+  label = ours[common_prefix_size(ours, theirs)]
+  "whose field {label_text(label.name)} is {if label.is_optional { "optional" } else { "required" }}"
+}
+
+// Names the first member that's in only one of two sorted lists.
+fn member_in_dispute(noun: Str, ours: [Text], theirs: [Text]) -> Text {
+  at = common_prefix_size(ours, theirs)
+  if at == theirs.size or (at < ours.size and ours[at] < theirs[at]) {
+    "with the {noun} {label_text(ours[at])}"
+  } else {
+    "without the {noun} {label_text(theirs[at])}"
+  }
+}
+
+fn common_prefix_size<T: Equal>(one: [T], other: [T]) -> Size {
+  var size: Size = 0
+  while size < one.size and size < other.size and one[size] == other[size] { size += 1 }
+  size
+}

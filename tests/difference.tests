@@ -1,0 +1,75 @@
+import dupetypes { Definition, Schema, Step, Type, UnknownType }
+import ./model
+import ./samples { sample }
+
+fn difference(text: Str) -> Text {
+  dupetypes.parse(text).difference("A", "B").map(found => found.text()) else "none"
+}
+
+fn between(left: Str, right: Str) -> Text { difference("A = {left}  B = {right}") }
+
+test "a path goes through every kind of type" {
+  expect between(
+    `{ "a.b": [map<?variant { some: (int, int) }>] }`,
+    `{ "a.b": [map<?variant { some: (int, text) }>] }`,
+  ) == `at $."a.b"[]{}!:some[1]: int, against text`
+}
+
+test "each side is described by what sets it apart" {
+  expect between("[int]", "map<int>") == "at $: a list, against a map"
+  expect between("?int", "\{}") == "at $: a nullable type, against a record"
+  expect between("enum \{}", "variant \{}") == "at $: an enum, against a variant"
+  expect between("(int)", "()") == "at $: a tuple of 1 item, against a tuple of 0 items"
+  expect between(`{ a: int, c: int }`, `{ a: int, b: int, c: int }`)
+    == "at $: a record without the field b, against a record with the field b"
+  expect between(`{ a: int, b?: int }`, `{ a: int, b: int }`)
+    == "at $: a record whose field b is optional, against a record whose field b is required"
+  expect between(`variant { a: int, b: int }`, `variant { a: int }`)
+    == "at $: a variant with the case b, against a variant without the case b"
+  expect between(`enum { y }`, `enum { x }`)
+    == "at $: an enum without the choice x, against an enum with the choice x"
+  expect difference("distinct A = int  distinct B = int")
+    == "at $: the distinct type A, against the distinct type B"
+}
+
+test "a path goes around a cycle as often as it has to" {
+  expect between("(A, int)", "((B, int), int)") == "none"
+  expect between("(A, int)", "(((B, text), int), int)") == "at $[0][0][1]: int, against text"
+}
+
+test "an unknown type is refused" {
+  expect difference("A = int") fails UnknownType { name: "B" }
+  expect difference("B = int") fails UnknownType { name: "A" }
+}
+
+fn facts_at(definitions: [Definition], name: Str, path: [Step]) -> Set<Text> {
+  var surface = model.surface(model.resolved(definitions, :named(name)))
+  for step in path {
+    key = if step is :field(label) {
+      ".{label}"
+    } else if step is :case(label) {
+      ":{label}"
+    } else {
+      step.text()
+    }
+
+    surface = model.surface(model.resolved(definitions, surface.inside[key]))
+  }
+
+  surface.facts
+}
+
+test "any two different types come with a shortest path to where they differ" (seed: u64) {
+  definitions = sample(seed)
+  schema = Schema.new(definitions)
+  for Definition { name: left, .. } in definitions {
+    for Definition { name: right, .. } in definitions {
+      found = schema.difference(left, right)
+      expect found.map(it => it.path.size) == model.depth_of_difference(definitions, left, right)
+      if found is some(it) {
+        expect facts_at(definitions, left, it.path) != facts_at(definitions, right, it.path)
+        expect it.left != it.right
+      }
+    }
+  }
+}
