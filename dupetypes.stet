@@ -30,6 +30,13 @@ pub fn parse_definitions(text: Str) -> List<Definition> fails scan.ParseError {
   parser.parse_definitions(text)
 }
 
+// Puts a prefix on the names that these definitions define, so that services which use the same
+// names can share a schema. A reference to a type that's defined elsewhere stays as it is.
+pub fn with_prefix(prefix: Str, definitions: [Definition]) -> List<Definition> {
+  renames = Map<Text, Text>.of(definitions, it => (it.name, "{prefix}{it.name}"))
+  definitions.map(definition => renaming.renamed(definition, renames))
+}
+
 // Reads a complete schema.
 pub fn parse(text: Str) -> Schema fails scan.ParseError | SchemaError {
   Schema.new(parse_definitions(text))
