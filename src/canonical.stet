@@ -54,6 +54,7 @@ fn Writer.spelled_out(edit self, at: Size, depth: Int) -> Type {
       if @needs_name(part, depth + 1) {
         :named(@name_of(part))
       } else {
+        // allow(may-not-terminate): a part that's deeper than max_inline_depth needs a name.
         @spelled_out(part, depth + 1)
       }
     )

@@ -1,12 +1,23 @@
 // Finds which nodes have the same shape, by Hopcroft's partition refinement.
 
 import ./partition { Partition }
-import ./type_graph { Head, Node, TypeGraph }
+import ./type_graph { Head, Node, TypeGraph, check_image, keeps_shapes }
 
 // `graph` has one node for each shape, and `shape_of` leads there from each of the original nodes.
 pub data Shapes { graph: TypeGraph, shape_of: List<Size> }
 
 pub fn find_shapes(graph: TypeGraph) -> Shapes {
+  claim keeps_shapes(graph, result.shape_of, result.graph)
+
+  shapes = propose_shapes(graph)
+  if not check_image(graph, shapes.shape_of, shapes.graph) {
+    panic("refinement grouped two types that differ")
+  }
+
+  shapes
+}
+
+fn propose_shapes(graph: TypeGraph) -> Shapes {
   var partition = partition_by_head(graph)
   refine(edit partition, users_of(graph))
 

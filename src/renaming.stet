@@ -10,9 +10,12 @@ pub fn renamed(take definition: Definition, renames: Map<Text, Text>) -> Definit
 }
 
 fn rename_references(edit written: Type, renames: Map<Text, Text>) {
+  claim terminates
+
   match edit written {
     :named(name) => rename(edit name, renames)
     :primitive(_) | :enum(_) => {}
+    // allow(deep-input): it's only as deep as the one definition that it walks.
     :nullable(inner) | :list(inner) | :map(inner) => rename_references(edit inner, renames)
     :tuple(items) => for edit item in items { rename_references(edit item, renames) }
     :record(fields) => for edit field in fields { rename_references(edit field.holds, renames) }

@@ -55,3 +55,37 @@ pub data TypeGraph { nodes: List<Node> }
       part < if node.head.is_wrapper() { at } else { nodes.size }
     }
   }
+
+// Whether `image` takes each node to one in `target` that has the same head, and whose parts are
+// the images of its parts. If so, the two unroll into the same tree, so they have the same shape.
+pub spec fn keeps_shapes(source: TypeGraph, image: [Size], target: TypeGraph) -> Bool {
+  image.size == source.nodes.size
+    and every at in 0..image.size { keeps_shape(source, image, target, at) }
+}
+
+pub spec fn keeps_shape(source: TypeGraph, image: [Size], target: TypeGraph, at: Int) -> Bool {
+  0 <= at < source.nodes.size
+    and image.size == source.nodes.size
+    and image[at] < target.nodes.size
+    and target.nodes[image[at]].head == source.nodes[at].head
+    and every position, part in source.nodes[at].parts {
+      target.nodes[image[at]].parts[position] == image[part]
+    }
+}
+
+// Tests `keeps_shapes` in linear time, so that the code which proposes an image needn't be trusted.
+pub fn check_image(source: TypeGraph, image: [Size], target: TypeGraph) -> Bool {
+  claim result == keeps_shapes(source, image, target)
+
+  if image.size != source.nodes.size { return false }
+  for at, node in source.nodes {
+    if image[at] >= target.nodes.size { return false }
+    twin = target.nodes[image[at]]
+    if twin.head != node.head { return false }
+    for position, part in node.parts {
+      if twin.parts[position] != image[part] { return false }
+    }
+  }
+
+  true
+}

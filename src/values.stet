@@ -2,11 +2,74 @@
 
 import json { Fields, Tree }
 import ./syntax { Primitive }
-import ./type_graph { Head, Label, TypeGraph }
+import ./type_graph { Head, TypeGraph, keeps_shape, keeps_shapes }
+
+// The meaning of a type, for claims.
+pub spec fn admits(graph: TypeGraph, at: Int, value: Tree) -> Bool {
+  decreases (value.weight(), at)
+
+  node = graph.nodes.get(at) else return false
+  if node.head.is_wrapper() {
+    return (node.head is :nullable and value is :null) or admits(graph, node.parts[0], value)
+  }
+
+  fits(node.head, value) and match value {
+    :list(items) => every index, item in items {
+      if item_part(node.head, index) is some(part) { admits(graph, node.parts[part], item) }
+    }
+    :object(members) => every index, member in members.values {
+      if member_part(node.head, members.names[index]) is some(part) {
+        admits(graph, node.parts[part], member)
+      }
+    }
+    :null | :bool(_) | :number(_) | :text(_) => true
+  }
+}
+
+// A type and its image accept the same values.
+pub proof fn image_admits_the_same(
+  source: TypeGraph,
+  image: [Size],
+  target: TypeGraph,
+  at: Size,
+  value: Tree,
+) {
+  require keeps_shapes(source, image, target), at < source.nodes.size
+  decreases (value.weight(), at)
+
+  claim admits(source, at, value) == admits(target, image[at], value)
+
+  prove keeps_shape(source, image, target, at)
+
+  node = source.nodes[at]
+  if node.head.is_wrapper() {
+    image_admits_the_same(source, image, target, node.parts[0], value)
+  } else if value is :list(items) {
+    prove every item in items {
+      every part in node.parts {
+        admits(source, part, item) == admits(target, image[part], item)
+      }
+    } by {
+      image_admits_the_same(source, image, target, part, item)
+    }
+  } else if value is :object(members) {
+    prove every item in members.values {
+      every part in node.parts {
+        admits(source, part, item) == admits(target, image[part], item)
+      }
+    } by {
+      image_admits_the_same(source, image, target, part, item)
+    }
+  }
+}
 
 pub fn accepts(graph: TypeGraph, start: Size, value: Tree) -> Bool {
+  claim result == admits(graph, start, value)
+
   var at = start
   while graph.nodes[at].head.is_wrapper() {
+    invariant admits(graph, at, value) == admits(graph, start, value)
+
     if graph.nodes[at].head is :nullable and value is :null { return true }
     at = graph.nodes[at].parts[0]
   }
@@ -16,15 +79,22 @@ pub fn accepts(graph: TypeGraph, start: Size, value: Tree) -> Bool {
 
   match value {
     :list(items) => for index, item in items {
-      if item_part(node.head, index) is some(part) and not accepts(graph, node.parts[part], item) {
-        return false
+      invariant every done in 0..index {
+        if item_part(node.head, done) is some(part) { admits(graph, node.parts[part], items[done]) }
       }
+
+      part = item_part(node.head, index) else continue
+      if not accepts(graph, node.parts[part], item) { return false }
     }
-    :object(members) => for index, name in members.names {
-      if member_part(node.head, name) is some(part)
-          and not accepts(graph, node.parts[part], members.values[index]) {
-        return false
+    :object(members) => for index, member in members.values {
+      invariant every done in 0..index {
+        if member_part(node.head, members.names[done]) is some(part) {
+          admits(graph, node.parts[part], members.values[done])
+        }
       }
+
+      part = member_part(node.head, members.names[index]) else continue
+      if not accepts(graph, node.parts[part], member) { return false }
     }
     :null | :bool(_) | :number(_) | :text(_) => {}
   }
