@@ -8,10 +8,12 @@ import scan
 import ./src/canonical
 import ./src/difference
 import ./src/linker
+import ./src/merge_check
 import ./src/parser
 import ./src/refinement
 import ./src/renaming
 import ./src/syntax
+import ./src/type_graph
 import ./src/values
 
 pub type Definition = syntax.Definition
@@ -48,6 +50,7 @@ pub type Schema {
   linked: linker.Linked,
   shapes: refinement.Shapes,
 }
+  claim type_graph.keeps_shapes(@linked.graph, @shapes.shape_of, @shapes.graph)
 
 // Returns the definitions in the notation that `parse` reads.
 pub Schema is Shown {
@@ -69,8 +72,15 @@ pub fn Schema.new(take definitions: List<Definition>) -> Schema fails SchemaErro
   Schema { definitions, linked, shapes }
 }
 
+pub fn Schema.has(self, name: Str) -> Bool { @linked.roots.has(name) }
+
 // Whether a JSON value is one of a type's values.
 pub fn Schema.accepts(self, name: Str, value: json.Tree) -> Bool fails UnknownType {
+  claim succeeds == @has(name)
+  claim if succeeds {
+    result == values.admits(@linked.graph, @linked.roots[name], value)
+  }
+
   values.accepts(@linked.graph, @root(name), value)
 }
 
@@ -101,6 +111,8 @@ pub data Merged { schema: Schema, renames: Map<Text, Text> }
 
 // Keeps one definition of each shape, and points all references at it.
 pub fn Schema.merge(self) -> Merged {
+  claim merge_check.keeps_values(@linked, result.renames, result.schema.linked)
+
   renames = @kept_names()
   var kept = List<Definition>()
   for definition in @definitions {
@@ -110,6 +122,10 @@ pub fn Schema.merge(self) -> Merged {
   }
 
   schema = Schema.new(kept) catch e { panic("merging broke the schema: {e}") }
+  if not merge_check.check_merge(@linked, renames, schema.linked, schema.shapes) {
+    panic("merging changed a type's shape")
+  }
+
   Merged { schema, renames }
 }
 

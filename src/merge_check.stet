@@ -1,0 +1,79 @@
+// Checks the outcome of a merge, so that no mistake in it can change what a type accepts.
+
+import json { Tree }
+import ./linker { Linked }
+import ./refinement { Shapes }
+import ./type_graph { TypeGraph, check_image, keeps_shapes }
+import ./values { admits, image_admits_the_same }
+
+// Whether every old name leads to a new type that accepts the same values.
+pub spec fn keeps_values(before: Linked, renames: Map<Text, Text>, after: Linked) -> Bool {
+  every name, root in before.roots {
+    renames.get(name) is some(new_name)
+      and after.roots.get(new_name) is some(new_root)
+      and every value: Tree {
+        admits(before.graph, root, value) == admits(after.graph, new_root, value)
+      }
+  }
+}
+
+// Returns true if every old name leads to a new type of the same shape.
+pub fn check_merge(
+  before: Linked,
+  renames: Map<Text, Text>,
+  after: Linked,
+  shapes: Shapes,
+) -> Bool {
+  proved require keeps_shapes(after.graph, shapes.shape_of, shapes.graph)
+  claim if result { keeps_values(before, renames, after) }
+
+  var seeds = List<(Size, Size)>()
+  for name, root in before.roots {
+    seeds.push((root, new_shape(name, renames, after, shapes) else return false))
+  }
+
+  image = spread(before.graph, seeds, shapes.graph) else return false
+  if not check_image(before.graph, image, shapes.graph) { return false }
+  if not before.roots.all((name, root) => new_shape(name, renames, after, shapes) == image[root]) {
+    return false
+  }
+
+  prove every _, root in before.roots {
+    every value: Tree {
+      admits(before.graph, root, value) == admits(shapes.graph, image[root], value)
+    }
+  } by {
+    image_admits_the_same(before.graph, image, shapes.graph, root, value)
+  }
+
+  prove every _, root in after.roots {
+    every value: Tree {
+      admits(after.graph, root, value) == admits(shapes.graph, shapes.shape_of[root], value)
+    }
+  } by {
+    image_admits_the_same(after.graph, shapes.shape_of, shapes.graph, root, value)
+  }
+
+  true
+}
+
+fn new_shape(name: Str, renames: Map<Text, Text>, after: Linked, shapes: Shapes) -> Size? {
+  shapes.shape_of[try after.roots.get(try renames.get(name))]
+}
+
+// Proposes an image for every node, from pairs of a node and its image, by following the parts of
+// both. Returns none if they don't line up.
+fn spread(source: TypeGraph, take pending: List<(Size, Size)>, target: TypeGraph) -> List<Size>? {
+  var image = List<Size?>.filled(source.nodes.size, none)
+  while pending.pop() is some((at, twin)) {
+    if image[at] is not none { continue }
+    image[at] = twin
+    parts = source.nodes[at].parts
+    for position, part in parts {
+      pending.push((part, try target.nodes[twin].parts.get(position)))
+    }
+  }
+
+  // A node that wasn't reached leaves the image too short to pass a check.
+  image.filter_map(twin => twin)
+}
