@@ -77,9 +77,7 @@ pub fn Schema.has(self, name: Str) -> Bool { @linked.roots.has(name) }
 // Whether a JSON value is one of a type's values.
 pub fn Schema.accepts(self, name: Str, value: json.Tree) -> Bool fails UnknownType {
   claim succeeds == @has(name)
-  claim if succeeds {
-    result == values.admits(@linked.graph, @linked.roots[name], value)
-  }
+  claim if succeeds { result == @admits(name, value) }
 
   values.accepts(@linked.graph, @root(name), value)
 }
@@ -103,7 +101,30 @@ pub fn Schema.canonical_text(self, name: Str) -> Text fails UnknownType {
 
 // Returns a shortest path to where two types differ, or none if they have the same shape.
 pub fn Schema.difference(self, left: Str, right: Str) -> Difference? fails UnknownType {
+  claim succeeds == (@has(left) and @has(right))
+  claim if succeeds {
+    match result {
+      some(found) => @differ_at(left, right, found.path)
+      none => every path: List<Step> { not @differ_at(left, right, path) }
+    }
+  }
+
+  // Types that are said not to differ can stand in for each other.
+  claim if succeeds and result is none {
+    every value: json.Tree { @admits(left, value) == @admits(right, value) }
+  }
+
   difference.between(@linked.graph, @shapes, @root(left), @root(right))
+}
+
+pub spec fn Schema.admits(self, name: Str, value: json.Tree) -> Bool {
+  @linked.roots.get(name) is some(root) and values.admits(@linked.graph, root, value)
+}
+
+pub spec fn Schema.differ_at(self, left: Str, right: Str, path: [Step]) -> Bool {
+  @linked.roots.get(left) is some(one)
+    and @linked.roots.get(right) is some(other)
+    and difference.differ_at(@linked.graph, one, other, path)
 }
 
 // `renames` leads from every old name to its name in the new schema, which may be the same.

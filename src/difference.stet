@@ -1,9 +1,11 @@
 // Finds where two types differ.
 
 import graph { UnionFind }
+import json { Tree }
 import ./refinement { Shapes }
 import ./syntax { label_text, type_name_text }
-import ./type_graph { Head, Label, TypeGraph }
+import ./type_graph { Head, Label, TypeGraph, keeps_shape, keeps_shapes }
+import ./values { admits, image_admits_the_same }
 
 // Leads from a type to one that's inside it.
 pub type Step = field(Text) | case(Text) | tuple_item(Size) | list_item | map_value | non_null
@@ -35,12 +37,82 @@ pub Difference is Shown {
   }
 }
 
+// Returns the node that a path leads to, or none if it can't be followed.
+pub spec fn end_of(types: TypeGraph, start: Size, path: [Step]) -> Size? {
+  step = path.last() else return start
+  node = try types.nodes.get(try end_of(types, start, path[..path.size - 1]))
+  node.parts.get(try part_for(node.head, step))
+}
+
+// Whether a path can be followed in both types, and leads to different heads.
+pub spec fn differ_at(types: TypeGraph, left: Size, right: Size, path: [Step]) -> Bool {
+  end_of(types, left, path) is some(one)
+    and end_of(types, right, path) is some(other)
+    and one < types.nodes.size
+    and other < types.nodes.size
+    and types.nodes[one].head != types.nodes[other].head
+}
+
+proof fn paths_keep_shapes(types: TypeGraph, shapes: Shapes, start: Size, path: [Step]) {
+  require keeps_shapes(types, shapes.shape_of, shapes.graph), start < types.nodes.size
+
+  claim if end_of(types, start, path) is some(end) {
+    end < types.nodes.size
+      and end_of(shapes.graph, shapes.shape_of[start], path) == shapes.shape_of[end]
+  }
+
+  if path.size > 0 {
+    paths_keep_shapes(types, shapes, start, path[..path.size - 1])
+    if end_of(types, start, path[..path.size - 1]) is some(at) {
+      prove keeps_shape(types, shapes.shape_of, shapes.graph, at)
+    }
+  }
+}
+
+pub proof fn one_shape_never_differs(
+  types: TypeGraph,
+  shapes: Shapes,
+  left: Size,
+  right: Size,
+  path: [Step],
+) {
+  require keeps_shapes(types, shapes.shape_of, shapes.graph)
+  require left < types.nodes.size, right < types.nodes.size
+  require shapes.shape_of[left] == shapes.shape_of[right]
+
+  claim not differ_at(types, left, right, path)
+
+  paths_keep_shapes(types, shapes, left, path)
+  paths_keep_shapes(types, shapes, right, path)
+}
+
 pub fn between(types: TypeGraph, shapes: Shapes, left: Size, right: Size) -> Difference? {
-  if shapes.shape_of[left] == shapes.shape_of[right] { return none }
+  proved require keeps_shapes(types, shapes.shape_of, shapes.graph)
+  claim match result {
+    some(found) => differ_at(types, left, right, found.path)
+    none => every path: List<Step> { not differ_at(types, left, right, path) }
+  }
+
+  claim if result is none {
+    every value: Tree { admits(types, left, value) == admits(types, right, value) }
+  }
+
+  if shapes.shape_of[left] == shapes.shape_of[right] {
+    prove every value: Tree { admits(types, left, value) == admits(types, right, value) } by {
+      image_admits_the_same(types, shapes.shape_of, shapes.graph, left, value)
+      image_admits_the_same(types, shapes.shape_of, shapes.graph, right, value)
+    }
+
+    prove every path: List<Step> { not differ_at(types, left, right, path) } by {
+      one_shape_never_differs(types, shapes, left, right, path)
+    }
+
+    return none
+  }
 
   path = shortest_path(shapes.graph, shapes.shape_of[left], shapes.shape_of[right])
-  one = head_at(types, left, path) else panic("the path leaves the left type")
-  other = head_at(types, right, path) else panic("the path leaves the right type")
+  one = types.nodes[follow(types, left, path)].head
+  other = types.nodes[follow(types, right, path)].head
   if one == other { panic("the path ends where the types agree") }
   Difference { path, left: describe(one, other), right: describe(other, one) }
 }
@@ -114,14 +186,18 @@ fn step_to(head: Head, position: Size) -> Step {
   }
 }
 
-// Returns the head at the end of a path, or none if the path can't be followed.
-fn head_at(types: TypeGraph, start: Size, path: [Step]) -> read Head? {
+fn follow(types: TypeGraph, start: Size, path: [Step]) -> Size {
+  claim end_of(types, start, path) == result
+
   var at = start
-  for step in path {
-    at = types.nodes[at].parts[try part_for(types.nodes[at].head, step)]
+  for done, step in path {
+    invariant end_of(types, start, path[..done]) == at
+
+    node = types.nodes[at]
+    at = node.parts[part_for(node.head, step) else panic("the path can't be followed")]
   }
 
-  types.nodes[at].head
+  at
 }
 
 fn part_for(head: Head, step: Step) -> Size? {
