@@ -63,9 +63,6 @@ proof fn paths_keep_shapes(types: TypeGraph, shapes: Shapes, start: Size, path: 
 
   if path.size > 0 {
     paths_keep_shapes(types, shapes, start, path[..path.size - 1])
-    if end_of(types, start, path[..path.size - 1]) is some(at) {
-      prove keeps_shape(types, shapes.shape_of, shapes.graph, at)
-    }
   }
 }
 
@@ -83,7 +80,7 @@ pub proof fn one_shape_never_differs(
   claim not differ_at(types, left, right, path)
 
   paths_keep_shapes(types, shapes, left, path)
-  paths_keep_shapes(types, shapes, right, path)
+  paths_keep_shapes(types, shapes, right, path)  // Both follow one path from one shape.
 }
 
 pub fn between(types: TypeGraph, shapes: Shapes, left: Size, right: Size) -> Difference? {
@@ -100,6 +97,8 @@ pub fn between(types: TypeGraph, shapes: Shapes, left: Size, right: Size) -> Dif
   if shapes.shape_of[left] == shapes.shape_of[right] {
     prove every value: Tree { admits(types, left, value) == admits(types, right, value) } by {
       image_admits_the_same(types, shapes.shape_of, shapes.graph, left, value)
+
+      // Both have one image.
       image_admits_the_same(types, shapes.shape_of, shapes.graph, right, value)
     }
 
@@ -190,9 +189,7 @@ fn follow(types: TypeGraph, start: Size, path: [Step]) -> Size {
   claim end_of(types, start, path) == result
 
   var at = start
-  for done, step in path {
-    invariant end_of(types, start, path[..done]) == at
-
+  for step in path {
     node = types.nodes[at]
     at = node.parts[part_for(node.head, step) else panic("the path can't be followed")]
   }

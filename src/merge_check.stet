@@ -38,6 +38,7 @@ pub fn check_merge(
     return false
   }
 
+  // Each old type accepts what its shape in the new schema does.
   prove every _, root in before.roots {
     every value: Tree {
       admits(before.graph, root, value) == admits(shapes.graph, image[root], value)
@@ -46,6 +47,7 @@ pub fn check_merge(
     image_admits_the_same(before.graph, image, shapes.graph, root, value)
   }
 
+  // So does each new type.
   prove every _, root in after.roots {
     every value: Tree {
       admits(after.graph, root, value) == admits(shapes.graph, shapes.shape_of[root], value)

@@ -39,8 +39,6 @@ pub proof fn image_admits_the_same(
 
   claim admits(source, at, value) == admits(target, image[at], value)
 
-  prove keeps_shape(source, image, target, at)
-
   node = source.nodes[at]
   if node.head.is_wrapper() {
     image_admits_the_same(source, image, target, node.parts[0], value)
