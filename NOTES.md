@@ -15,3 +15,18 @@
 4. Definitions that differ only in type names, field order or unrolled recursion get identical
    canonical text, even in different schemas. Types of different shapes never do.
 5. Any two structurally different types come with a path, and they really differ where it ends.
+
+## Other rules
+- Of a group, the merge keeps the first definition that isn't a bare alias such as `A = B`. It keeps
+  the order of definitions and of fields, and changes only the references.
+- An alias of a distinct type is merged into that type. A distinct type's own references are rewritten.
+- A type that's written inline stays inline, even if some definition has its shape.
+- Shapes are compared, and not sets of values. `?null` and `null` accept the same values, and so do
+  `??int` and `?int`, but they aren't merged.
+- A distinct type's name includes its prefix, so two services' `distinct Id` stay apart.
+- Names are compared and sorted by their bytes. A type that's named like a keyword needs quotes.
+- In text, one definition can be nested 1000 levels deep. Chains of names have no limit.
+- Canonical text sorts members by name. It gives a definition to the type itself, to each distinct
+  type, and to each other shape that's mentioned twice or is more than 8 levels deep, unless that's a
+  primitive. Those without a distinct name are T0, T1 and so on, in order of first mention, skipping
+  any name that a distinct type in the text has.

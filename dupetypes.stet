@@ -21,6 +21,7 @@ pub type Type = syntax.Type
 pub type Primitive = syntax.Primitive
 pub type Field = syntax.Field
 pub type Case = syntax.Case
+pub type ParseError = scan.ParseError
 pub type SchemaError = linker.SchemaError
 pub type Mention = linker.Mention
 pub type Difference = difference.Difference
@@ -28,7 +29,7 @@ pub type Step = difference.Step
 
 // Reads definitions in the notation that README.md describes. They may refer to types that are
 // defined elsewhere.
-pub fn parse_definitions(text: Str) -> List<Definition> fails scan.ParseError {
+pub fn parse_definitions(text: Str) -> List<Definition> fails ParseError {
   parser.parse_definitions(text)
 }
 
@@ -40,7 +41,7 @@ pub fn with_prefix(prefix: Str, definitions: [Definition]) -> List<Definition> {
 }
 
 // Reads a complete schema.
-pub fn parse(text: Str) -> Schema fails scan.ParseError | SchemaError {
+pub fn parse(text: Str) -> Schema fails ParseError | SchemaError {
   Schema.new(parse_definitions(text))
 }
 

@@ -5,7 +5,7 @@ import scan { ParseError, Scanner }
 import ./syntax { Case, Definition, Field, Primitive, Type, is_keyword, word_characters }
 
 // This protects the stack. It counts the levels inside one definition, and not those behind a name.
-pub const max_nesting = 1000
+const max_nesting = 1000
 
 const quote_or_backslash = ascii_set("\"\\")
 
