@@ -60,3 +60,10 @@ test "a distinct type keeps its name and its mark" (seed: u64) {
   expect after.filter(it => it.is_distinct).map(it => it.name)
     == before.filter(it => it.is_distinct).map(it => it.name)
 }
+
+test "the deepest definitions that can be read are merged" {
+  opening = "\{ a: ".repeat(999)
+  closing = " }".repeat(999)
+  expect merged_text("A = {opening}B{closing}  B = {opening}A{closing}")
+    == "A = {opening}A{closing}\n"
+}
