@@ -24,6 +24,11 @@ test "a variant's value has exactly one member" {
   expect not accepts(variant, each(`{}`, `{"left":1,"right":null}`, `{"right":1}`, `{"up":1}`))
 }
 
+test "a tuple has exactly its items" {
+  expect accepts("(int, text)", `[1,""]`) and accepts("()", "[]")
+  expect not accepts("(int, text)", each("[1]", `[1,"",2]`, `["",1]`, `{}`))
+}
+
 test "recursion is followed to the end of the value" {
   expect accepts("?(int, A)", "[1,[2,[3,null]]]")
   expect not accepts("?(int, A)", "[1,[2,[3]]]")

@@ -63,8 +63,10 @@ const odd_values: List<Text> = [
   `"z"`,
   "[]",
   "[1]",
+  "[1,2,3]",
   "\{}",
   `{"a":1}`,
+  `{"a":1,"b":1}`,
   `{"a":1,"z":1}`,
 ]
 
