@@ -1,4 +1,4 @@
-// Random schemas and values. They draw on few names and kinds, so that types are often alike.
+// Random schemas and values. Most draw on few names and kinds, so that types are often alike.
 
 import dupetypes { Case, Definition, Field, Primitive, Type }
 import json { Tree }
@@ -9,12 +9,44 @@ pub fn tree(text: Str) -> Tree {
   json.parse(text).tree() catch e { panic("{e}") }
 }
 
+// A careless comparison would confuse some of these, and a careless printer would garble some.
+pub const odd_labels: List<Text> = [
+  "a",
+  "A",
+  "a ",
+  " a",
+  "a?",
+  "a\u{0}",
+  "ab",
+  "aB",
+  "a_b",
+  "a.b",
+  "a, b",
+  "",
+  "\"a\"",
+  "\\",
+  "#\n",
+  "1",
+  "01",
+  "10",
+  "9",
+  "int",
+  "é",
+  "É",
+  "e\u{301}",
+  "a_name_that_is_longer_than_thirty_two_bytes_1",
+  "a_name_that_is_longer_than_thirty_two_bytes_2",
+]
+
+// Canonical text makes up names like the first two, and the last three need quotes.
+const type_names: List<Text> = ["T0", "T1", "t0", "T3", "int", "T0 ", ""]
+
 pub fn random_definitions(edit rng: Rng) -> List<Definition> {
   count = rng.between(1, 7)
   var definitions = List<Definition>()
   for at in 0..count {
     body = random_type(edit rng, rng.below(3) + 1, count, at)
-    definitions.push(Definition { name: "T{at}", body, is_distinct: rng.chance(0.1) })
+    definitions.push(Definition { name: type_names[at], body, is_distinct: rng.chance(0.1) })
   }
 
   rng.shuffle(edit definitions)
@@ -24,27 +56,31 @@ pub fn random_definitions(edit rng: Rng) -> List<Definition> {
 // Outside a container, a type refers only to the first `earlier` names, which rules out circles.
 pub fn random_type(edit rng: Rng, depth: Int, count: Int, earlier: Int) -> Type {
   if depth == 0 or rng.chance(0.1) {
-    if earlier > 0 and rng.chance(0.7) { return :named("T{rng.below(earlier)}") }
+    if earlier > 0 and rng.chance(0.7) { return :named(type_names[rng.below(earlier)]) }
     if rng.chance(0.2) { return :enum(random_labels(edit rng)) }
     return :primitive(if rng.chance(0.6) { :int } else { Primitive.all[rng.below(6)] })
   }
 
+  labels = random_labels(edit rng)
+  inner = if labels.size > 3 { 0 } else { depth - 1 }  // This keeps the slow models quick.
   match rng.below(8) {
     0 => :nullable(random_type(edit rng, depth - 1, count, earlier))
     1 => :list(random_type(edit rng, depth - 1, count, count))
     2 => :map(random_type(edit rng, depth - 1, count, count))
-    3 => :tuple(random_labels(edit rng).map(_ => random_type(edit rng, depth - 1, count, count)))
-    4 => :variant(random_labels(edit rng).map(name => {
-      Case { name, holds: random_type(edit rng, depth - 1, count, count) }
+    3 => :tuple(labels.map(_ => random_type(edit rng, inner, count, count)))
+    4 => :variant(labels.map(name => {
+      Case { name, holds: random_type(edit rng, inner, count, count) }
     }))
-    else => :record(random_labels(edit rng).map(name => {
-      holds = random_type(edit rng, depth - 1, count, count)
+    else => :record(labels.map(name => {
+      holds = random_type(edit rng, inner, count, count)
       Field { name, holds, is_optional: rng.chance(0.2) }
     }))
   }
 }
 
 fn random_labels(edit rng: Rng) -> List<Text> {
+  if rng.chance(0.2) { return rng.sample(odd_labels, rng.between(1, 10)) }
+
   var labels = List<Text>()
   for label, odds in Map.of_pairs([("a", 0.9), ("b", 0.6), ("c d", 0.1)]) {
     if rng.chance(odds) { labels.push(label) }
@@ -108,8 +144,8 @@ pub fn random_value(edit rng: Rng, definitions: [Definition], written: Type, dep
   object
 }
 
-// Returns definitions of T0, T1 and so on, and a disguised copy of each, such as CopyT0. A copy has
-// its members shuffled and some references unrolled. In half of the samples, some have slips too.
+// Returns random definitions, and a disguised copy of each, such as CopyT0. A copy has its members
+// shuffled and some references unrolled. In half of the samples, some have slips too.
 pub fn look_alikes(edit rng: Rng) -> List<Definition> {
   originals = random_definitions(edit rng)
   var definitions =
@@ -171,7 +207,24 @@ fn disguised(
     }
   }
 
+  if rng.chance(2.0 * slip_odds) { slip_one_member(edit rng, edit result) }
   result
+}
+
+// Renames the first member, or has two of a tuple's items change places.
+fn slip_one_member(edit rng: Rng, edit written: Type) {
+  label = odd_labels[rng.below(odd_labels.size)]
+  match edit written {
+    :enum(choices) => if choices.size > 0 and not choices.has(label) { choices[0] = label }
+    :record(fields) => if fields.size > 0 and fields.all(field => field.name != label) {
+      fields[0].name = label
+    }
+    :variant(cases) => if cases.size > 0 and cases.all(case => case.name != label) {
+      cases[0].name = label
+    }
+    :tuple(items) => if items.size > 0 { items.swap(rng.below(items.size), items.size - 1) }
+    else => {}
+  }
 }
 
 // Returns records that differ only in where their two fields lead, apart from a few that have a
