@@ -29,6 +29,24 @@ test "a tuple has exactly its items" {
   expect not accepts("(int, text)", each("[1]", `[1,"",2]`, `["",1]`, `{}`))
 }
 
+test "each primitive, an enum and each container accept only their own kind of value" {
+  values = ["null", "true", "-3", "0.5", `"a"`, `"A"`, "[]", "[3]", `["a"]`, `{"":3}`, `{"":"a"}`]
+  (written, expected) = each(
+    ("any", values.join(" ")),
+    ("null", "null"),
+    ("bool", "true"),
+    ("int", "-3"),
+    ("number", "-3 0.5"),
+    ("text", `"a" "A"`),
+    (`enum { b, a }`, `"a"`),
+    ("?bool", "null true"),
+    ("[int]", "[] [3]"),
+    ("map<int>", `{"":3}`),
+  )
+
+  expect values.filter(value => accepts(written, value)).join(" ") == expected
+}
+
 test "recursion is followed to the end of the value" {
   expect accepts("?(int, A)", "[1,[2,[3,null]]]")
   expect not accepts("?(int, A)", "[1,[2,[3]]]")

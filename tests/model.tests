@@ -13,7 +13,8 @@ pub fn accepts(definitions: [Definition], written: Type, value: Tree) -> Bool {
     :primitive(:any) => true
     :primitive(:null) => value is :null
     :primitive(:bool) => value is :bool(_)
-    :primitive(:int) => value is :number(number) and number.int() is not none
+    :primitive(:int) =>
+      value is :number(number) and not number.source.bytes.any(c => c is '.' | 'e' | 'E')
     :primitive(:number) => value is :number(_)
     :primitive(:text) => value is :text(_)
     :named(name) => accepts(definitions, definition_of(definitions, name).body, value)

@@ -95,7 +95,12 @@ const odd_values: List<Text> = [
   "true",
   "-7",
   "1.5",
+  "1.0",
+  "1E3",
+  "123456789012345678901234567890",
   `"a"`,
+  `"A"`,
+  `""`,
   `"z"`,
   "[]",
   "[1]",
@@ -108,13 +113,39 @@ const odd_values: List<Text> = [
 
 // Returns a value that's mostly of the given type, with a mistake here and there.
 pub fn random_value(edit rng: Rng, definitions: [Definition], written: Type, depth: Int) -> Tree {
-  odd = tree(odd_values[rng.below(odd_values.size)])
-  if depth == 0 or rng.chance(0.05) { return odd }
+  if depth == 0 or rng.chance(0.03) { return odd_value(edit rng) }
 
+  var value = fitting_value(edit rng, definitions, written, depth)
+  if rng.chance(0.15) { damage(edit rng, edit value) }
+  value
+}
+
+fn odd_value(edit rng: Rng) -> Tree { tree(odd_values[rng.below(odd_values.size)]) }
+
+// Adds, drops or renames one item or member.
+fn damage(edit rng: Rng, edit value: Tree) {
+  label = odd_labels[rng.below(odd_labels.size)]
+  if edit value is :list(items) {
+    if rng.chance(0.6) { items.push(rng.choice(items) else :null) } else { _ = items.pop() }
+  } else if value is :object(members) {
+    var member = tree("3")
+    if rng.choice(members.names) is some(name) and rng.chance(0.6) {
+      member = value.remove(name) else panic("the member is there")
+      if rng.chance(0.5) { return }
+    }
+
+    _ = value.put(label, member)
+  }
+}
+
+// Returns a value whose outermost level suits the type.
+fn fitting_value(edit rng: Rng, definitions: [Definition], written: Type, depth: Int) -> Tree {
   var object = tree("\{}")
   match written {
     :primitive(:int) => return tree("3")
-    :primitive(_) | :enum(_) => return odd
+    :enum(choices) if rng.choice(choices) is some(choice) and rng.chance(0.7) =>
+      return :text(choice)
+    :primitive(_) | :enum(_) => return odd_value(edit rng)
     :named(name) => {
       body = model.definition_of(definitions, name).body
       return random_value(edit rng, definitions, body, depth)
