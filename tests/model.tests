@@ -1,7 +1,7 @@
 // Slow, plain versions of the package's rules. They work on definitions as they're written, and
 // call none of the package's code.
 
-import dupetypes { Definition, Type }
+import dupetypes { Case, Definition, Field, Type }
 import json { Tree }
 
 pub fn definition_of(definitions: [Definition], name: Str) -> Definition {
@@ -41,6 +41,25 @@ pub fn accepts(definitions: [Definition], written: Type, value: Tree) -> Bool {
     :variant(cases) => value is :object(members) and members.names.size == 1 and cases.any(case => {
       value.get(case.name) is some(member) and accepts(definitions, case.holds, member)
     })
+  }
+}
+
+// Replaces the names of types that are in the table, and changes nothing else.
+pub fn renamed(definition: Definition, table: Map<Text, Text>) -> Definition {
+  name = table.get(definition.name) else definition.name
+  Definition { ..definition, name, body: with_names(definition.body, table) }
+}
+
+fn with_names(written: Type, table: Map<Text, Text>) -> Type {
+  match written {
+    :named(name) => :named(table.get(name) else name)
+    :primitive(_) | :enum(_) => written
+    :nullable(inner) => :nullable(with_names(inner, table))
+    :list(inner) => :list(with_names(inner, table))
+    :map(inner) => :map(with_names(inner, table))
+    :tuple(items) => :tuple(items.map(item => with_names(item, table)))
+    :record(fields) => :record(fields.map(it => Field { ..it, holds: with_names(it.holds, table) }))
+    :variant(cases) => :variant(cases.map(it => Case { ..it, holds: with_names(it.holds, table) }))
   }
 }
 
