@@ -54,6 +54,21 @@ test "two names are merged exactly when they have one shape" (seed: u64) {
   expect schema.duplicates().is_empty() and schema.merge().schema.text() == schema.text()
 }
 
+test "the first of each group is kept in its place, and only its references change" (seed: u64) {
+  before = sample(seed)
+  spelled_out = before.filter(it => it.is_distinct or it.body is not :named(_))
+  table = Map<Text, Text>.of(before, definition => {
+    first = spelled_out.first_where(it => model.is_same_shape(before, it.name, definition.name))
+      else panic("an alias leads to a type that's spelled out")
+    (definition.name, first.name)
+  })
+
+  Merged { schema, renames } = Schema.new(before).merge()
+  expect renames == table
+  expect schema.definitions
+    == before.filter(it => table[it.name] == it.name).map(it => model.renamed(it, table))
+}
+
 test "a distinct type keeps its name and its mark" (seed: u64) {
   before = sample(seed)
   after = Schema.new(before).merge().schema.definitions
