@@ -12,6 +12,7 @@ import ./src/merge_check
 import ./src/parser
 import ./src/refinement
 import ./src/renaming
+import ./src/spelling
 import ./src/syntax
 import ./src/type_graph
 import ./src/values
@@ -51,6 +52,7 @@ pub type Schema {
   linked: linker.Linked,
   shapes: refinement.Shapes,
 }
+  claim spelling.spells_all(@linked.graph, @linked.roots, @definitions)
   claim type_graph.keeps_shapes(@linked.graph, @shapes.shape_of, @shapes.graph)
 
 // Returns the definitions in the notation that `parse` reads.
@@ -68,12 +70,18 @@ pub UnknownType is Shown {
 }
 
 pub fn Schema.new(take definitions: List<Definition>) -> Schema fails SchemaError {
+  claim if succeeds { result.definitions == definitions }
+
   linked = linker.link(definitions)
   shapes = refinement.find_shapes(linked.graph)
   Schema { definitions, linked, shapes }
 }
 
-pub fn Schema.has(self, name: Str) -> Bool { @linked.roots.has(name) }
+pub fn Schema.has(self, name: Str) -> Bool {
+  claim result == any definition in @definitions { definition.name == name }
+
+  @linked.roots.has(name)
+}
 
 // Whether a JSON value is one of a type's values.
 pub fn Schema.accepts(self, name: Str, value: json.Tree) -> Bool fails UnknownType {

@@ -27,6 +27,19 @@ pub fn Head.part_count(self) -> Size {
   }
 }
 
+// Whether the members are in order of their names, with none listed twice.
+pub spec fn Head.is_sorted(self) -> Bool {
+  match self {
+    :record(labels) => every j in 0..labels.size {
+      every i in 0..j { labels[i].name < labels[j].name }
+    }
+    :enum(names) | :variant(names) => every j in 0..names.size {
+      every i in 0..j { names[i] < names[j] }
+    }
+    else => true
+  }
+}
+
 // Returns the position among the parts of a record's field or a variant's case.
 pub fn Head.position_of(self, name: Str) -> Size? {
   match self {
