@@ -1,7 +1,7 @@
 // What it means for a graph to say just what some definitions do. Only claims use this.
 
 import ./syntax { Definition, Type }
-import ./type_graph { Head, TypeGraph }
+import ./type_graph { TypeGraph }
 
 // Whether each name has one definition and one root, and the root is the type that was written.
 pub spec fn spells_all(
@@ -14,7 +14,7 @@ pub spec fn spells_all(
       any definition in definitions { definition.name == name }
     }
     and every definition in definitions { spells_definition(graph, roots, definition) }
-    and every node in graph.nodes { node.head.is_sorted() }
+    and graph.is_sorted()
 }
 
 pub spec fn spells_definition(

@@ -42,6 +42,12 @@ pub spec fn Head.is_sorted(self) -> Bool {
 
 // Returns the position among the parts of a record's field or a variant's case.
 pub fn Head.position_of(self, name: Str) -> Size? {
+  claim if @is_sorted() and self is :record(labels) {
+    result == labels.find_where(label => label.name == name)
+  }
+
+  claim if @is_sorted() and self is :variant(names) { result == names.find_where(it => it == name) }
+
   match self {
     :record(labels) => {
       at = labels.partition_point(label => label.name < name)
@@ -68,6 +74,10 @@ pub data TypeGraph { nodes: List<Node> }
       part < if node.head.is_wrapper() { at } else { nodes.size }
     }
   }
+
+pub spec fn TypeGraph.is_sorted(self) -> Bool {
+  every node in @nodes { node.head.is_sorted() }
+}
 
 // Whether `image` takes each node to one in `target` that has the same head, and whose parts are
 // the images of its parts. If so, the two unroll into the same tree, so they have the same shape.

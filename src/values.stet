@@ -4,25 +4,46 @@ import json { Fields, Tree }
 import ./syntax { Primitive }
 import ./type_graph { Head, TypeGraph, keeps_shape, keeps_shapes }
 
-// The meaning of a type, for claims.
+// The meaning of a type, for claims. It must call nothing that `accepts` does, or one slip would
+// change both.
 pub spec fn admits(graph: TypeGraph, at: Int, value: Tree) -> Bool {
   decreases (value.weight(), at)
 
   node = graph.nodes.get(at) else return false
-  if node.head.is_wrapper() {
-    return (node.head is :nullable and value is :null) or admits(graph, node.parts[0], value)
-  }
-
-  fits(node.head, value) and match value {
-    :list(items) => every index, item in items {
-      if item_part(node.head, index) is some(part) { admits(graph, node.parts[part], item) }
-    }
-    :object(members) => every index, member in members.values {
-      if member_part(node.head, members.names[index]) is some(part) {
-        admits(graph, node.parts[part], member)
+  match node.head {
+    :primitive(primitive) => primitive_admits(primitive, value)
+    :enum(choices) => value is :text(text) and choices.has(text)
+    :distinct(_) => admits(graph, node.parts[0], value)
+    :nullable => value is :null or admits(graph, node.parts[0], value)
+    :list => value is :list(items) and every item in items { admits(graph, node.parts[0], item) }
+    :map => value is :object(members)
+      and every member in members.values { admits(graph, node.parts[0], member) }
+    :tuple(size) => value is :list(items)
+      and items.size == size
+      and every index, item in items { admits(graph, node.parts[index], item) }
+    :record(labels) => value is :object(members)
+      and every label in labels { label.is_optional or members.names.has(label.name) }
+      and every index, member in members.values {
+        any position, label in labels {
+          label.name == members.names[index] and admits(graph, node.parts[position], member)
+        }
       }
-    }
-    :null | :bool(_) | :number(_) | :text(_) => true
+    :variant(names) => value is :object(members)
+      and members.names.size == 1
+      and any position, name in names {
+        name == members.names[0] and admits(graph, node.parts[position], members.values[0])
+      }
+  }
+}
+
+pub spec fn primitive_admits(primitive: Primitive, value: Tree) -> Bool {
+  primitive is :any or match value {
+    :null => primitive is :null
+    :bool(_) => primitive is :bool
+    :text(_) => primitive is :text
+    :number(number) => primitive is :number
+      or (primitive is :int and every byte in number.source.bytes { byte is '-' | '0'..='9' })
+    :list(_) | :object(_) => false
   }
 }
 
@@ -62,6 +83,7 @@ pub proof fn image_admits_the_same(
 }
 
 pub fn accepts(graph: TypeGraph, start: Size, value: Tree) -> Bool {
+  proved require graph.is_sorted()
   claim result == admits(graph, start, value)
 
   var at = start
@@ -73,25 +95,25 @@ pub fn accepts(graph: TypeGraph, start: Size, value: Tree) -> Bool {
   }
 
   node = graph.nodes[at]
+  if node.head is :primitive(primitive) { return is_primitive(primitive, value) }
   if not fits(node.head, value) { return false }
 
   match value {
     :list(items) => for index, item in items {
       invariant every done in 0..index {
-        if item_part(node.head, done) is some(part) { admits(graph, node.parts[part], items[done]) }
+        item_part(node.head, done) is some(part) and admits(graph, node.parts[part], items[done])
       }
 
-      part = item_part(node.head, index) else continue
+      part = item_part(node.head, index) else return false
       if not accepts(graph, node.parts[part], item) { return false }
     }
     :object(members) => for index, member in members.values {
       invariant every done in 0..index {
-        if member_part(node.head, members.names[done]) is some(part) {
-          admits(graph, node.parts[part], members.values[done])
-        }
+        member_part(node.head, members.names[done]) is some(part)
+          and admits(graph, node.parts[part], members.values[done])
       }
 
-      part = member_part(node.head, members.names[index]) else continue
+      part = member_part(node.head, members.names[index]) else return false
       if not accepts(graph, node.parts[part], member) { return false }
     }
     :null | :bool(_) | :number(_) | :text(_) => {}
@@ -100,23 +122,23 @@ pub fn accepts(graph: TypeGraph, start: Size, value: Tree) -> Bool {
   true
 }
 
-// Whether a value has the form that a head asks for, whatever the values inside it are.
+// Whether a value has the form that a head asks for, whatever its items or members are.
 fn fits(head: Head, value: Tree) -> Bool {
   match head {
-    :primitive(primitive) => is_primitive(primitive, value)
     :enum(choices) => value is :text(text) and choices.has(text)
     :list => value is :list(_)
     :tuple(size) => value is :list(items) and items.size == size
     :map => value is :object(_)
-    :variant(names) => value is :object(members) and members.names is [name] and names.has(name)
-    :record(labels) => value is :object(members)
+    :variant(_) => value is :object(members) and members.names.size == 1
+    :record(labels) => value is :object(_)
       and labels.all(label => label.is_optional or value.get(label.name) is not none)
-      and labels.count(label => value.get(label.name) is not none) == members.names.size
-    :distinct(_) | :nullable => true
+    :primitive(_) | :distinct(_) | :nullable => true
   }
 }
 
 fn is_primitive(primitive: Primitive, value: Tree) -> Bool {
+  claim result == primitive_admits(primitive, value)
+
   match primitive {
     :any => true
     :null => value is :null
