@@ -8,6 +8,7 @@ import scan
 import ./src/canonical
 import ./src/difference
 import ./src/linker
+import ./src/meaning
 import ./src/merge_check
 import ./src/parser
 import ./src/refinement
@@ -87,6 +88,19 @@ pub fn Schema.has(self, name: Str) -> Bool {
 pub fn Schema.accepts(self, name: Str, value: json.Tree) -> Bool fails UnknownType {
   claim succeeds == @has(name)
   claim if succeeds { result == @admits(name, value) }
+
+  // The answer is the one that the README's table gives for the definition, as it was written.
+  claim if succeeds {
+    every definition in @definitions {
+      if definition.name == name { result == meaning.allows(@linked, definition.body, value) }
+    }
+  }
+
+  prove every definition in @definitions {
+    @admits(definition.name, value) == meaning.allows(@linked, definition.body, value)
+  } by {
+    meaning.definition_admits_its_body(@linked, @definitions, definition, value)
+  }
 
   values.accepts(@linked.graph, @root(name), value)
 }
