@@ -15,7 +15,6 @@ import ./src/refinement
 import ./src/renaming
 import ./src/spelling
 import ./src/syntax
-import ./src/type_graph
 import ./src/values
 
 pub type Definition = syntax.Definition
@@ -54,7 +53,7 @@ pub type Schema {
   shapes: refinement.Shapes,
 }
   claim spelling.spells_all(@linked.graph, @linked.roots, @definitions)
-  claim type_graph.keeps_shapes(@linked.graph, @shapes.shape_of, @shapes.graph)
+  claim @shapes.are_those_of(@linked.graph)
 
 // Returns the definitions in the notation that `parse` reads.
 pub Schema is Shown {
