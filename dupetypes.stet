@@ -13,6 +13,7 @@ import ./src/merge_check
 import ./src/parser
 import ./src/refinement
 import ./src/renaming
+import ./src/sameness
 import ./src/spelling
 import ./src/syntax
 import ./src/values
@@ -143,6 +144,11 @@ pub spec fn Schema.admits(self, name: Str, value: json.Tree) -> Bool {
   @linked.roots.get(name) is some(root) and values.admits(@linked.graph, root, value)
 }
 
+// Whether a type has the same shape as one in another schema, or in this one.
+pub spec fn Schema.is_like(self, name: Str, other: Schema, other_name: Str) -> Bool {
+  sameness.are_alike(@linked, name, other.linked, other_name)
+}
+
 pub spec fn Schema.differ_at(self, left: Str, right: Str, path: [Step]) -> Bool {
   @linked.roots.get(left) is some(one)
     and @linked.roots.get(right) is some(other)
@@ -156,9 +162,86 @@ pub data Merged { schema: Schema, renames: Map<Text, Text> }
 pub fn Schema.merge(self) -> Merged {
   claim merge_check.keeps_values(@linked, result.renames, result.schema.linked)
 
+  // Every old name leads to a type of its own shape.
+  claim every definition in @definitions {
+    result.renames.get(definition.name) is some(new_name)
+      and @is_like(definition.name, result.schema, new_name)
+  }
+
+  // Two names are merged exactly when they have one shape.
+  claim every one in @definitions {
+    every other in @definitions {
+      (result.renames.get(one.name) == result.renames.get(other.name))
+        == @is_like(one.name, self, other.name)
+    }
+  }
+
+  // No two types are merged if a path leads to a difference, such as a distinct type in just one.
+  claim every one in @definitions {
+    every other in @definitions {
+      every path: List<Step> {
+        if @differ_at(one.name, other.name, path) {
+          result.renames.get(one.name) != result.renames.get(other.name)
+        }
+      }
+    }
+  } by {
+    if result.renames.get(one.name) == result.renames.get(other.name) {
+      difference.one_shape_never_differs(
+        @linked.graph,
+        @shapes,
+        @linked.roots[one.name],
+        @linked.roots[other.name],
+        path,
+      )
+    }
+  }
+
+  // No duplicate is left.
+  claim every one in result.schema.definitions {
+    every other in result.schema.definitions {
+      if result.schema.is_like(one.name, result.schema, other.name) { one.name == other.name }
+    }
+  } by {
+    after = result.schema.linked
+    sameness.twins_compare_the_same(
+      @linked.graph,
+      @linked.roots[one.name],
+      @linked.roots[other.name],
+      after.graph,
+      after.roots[one.name],
+      after.roots[other.name],
+    )
+  }
+
+  // What's left was there before, under the same name and with the same mark.
+  claim every left in result.schema.definitions {
+    result.renames.get(left.name) == left.name and any definition in @definitions {
+      definition.name == left.name and definition.is_distinct == left.is_distinct
+    }
+  }
+
+  // Only a bare alias of a distinct type is merged with it, and the distinct type keeps its name.
+  claim every marked in @definitions {
+    if marked.is_distinct {
+      every other in @definitions {
+        if result.renames.get(other.name) == result.renames.get(marked.name) {
+          result.renames.get(other.name) == marked.name
+            and (other == marked or (other.body is :named(_) and not other.is_distinct))
+        }
+      }
+    }
+  }
+
   renames = @kept_names()
   var kept = List<Definition>()
   for definition in @definitions {
+    invariant every left in kept {
+      renames.get(left.name) == left.name and any original in @definitions {
+        original.name == left.name and original.is_distinct == left.is_distinct
+      }
+    }
+
     if renames[definition.name] == definition.name {
       kept.push(renaming.renamed(definition, renames))
     }
@@ -175,14 +258,41 @@ pub fn Schema.merge(self) -> Merged {
 // The first definition that spells a shape out is kept. An alias isn't, since it would come to
 // refer to itself.
 fn Schema.kept_names(self) -> Map<Text, Text> {
+  claim every definition in @definitions {
+    result.get(definition.name) is some(name) and any keeper in @definitions {
+      keeper.name == name and not keeper.is_alias() and @is_like(definition.name, self, name)
+    }
+  }
+
+  claim every one in @definitions {
+    every other in @definitions {
+      if @is_like(one.name, self, other.name) { result.get(one.name) == result.get(other.name) }
+    }
+  }
+
   var keepers = Map<Size, Str>()
   for definition in @definitions {
+    invariant every shape, name in keepers {
+      any keeper in @definitions {
+        keeper.name == name and not keeper.is_alias() and @shape_of(keeper) == shape
+      }
+    }
+
     if not definition.is_alias() {
       _ = keepers.get_or_insert(@shape_of(definition), definition.name)
     }
   }
 
-  Map<Text, Text>.of(@definitions, definition => (definition.name, keepers[@shape_of(definition)]))
+  var renames = Map<Text, Text>()
+  for done, definition in @definitions {
+    invariant every earlier in @definitions[..done] {
+      keepers.get(@shape_of(earlier)) is some(name) and renames.get(earlier.name) == name
+    }
+
+    renames[definition.name] = keepers[@shape_of(definition)]
+  }
+
+  renames
 }
 
 fn Schema.shape_of(self, definition: Definition) -> Size {

@@ -3,6 +3,7 @@
 import json { Tree }
 import ./linker { Linked }
 import ./refinement { Shapes }
+import ./sameness { are_alike, one_image_is_one_shape }
 import ./type_graph { TypeGraph, check_image, keeps_shapes }
 import ./values { admits, image_admits_the_same }
 
@@ -26,6 +27,11 @@ pub fn check_merge(
 ) -> Bool {
   proved require keeps_shapes(after.graph, shapes.shape_of, shapes.graph)
   claim if result { keeps_values(before, renames, after) }
+  claim if result {
+    every name, _ in before.roots {
+      renames.get(name) is some(new_name) and are_alike(before, name, after, new_name)
+    }
+  }
 
   var seeds = List<(Size, Size)>()
   for name, root in before.roots {
@@ -54,6 +60,14 @@ pub fn check_merge(
     }
   } by {
     image_admits_the_same(after.graph, shapes.shape_of, shapes.graph, root, value)
+  }
+
+  prove every name, _ in before.roots { are_alike(before, name, after, renames[name]) } by {
+    root = before.roots[name]
+    twin = after.roots[renames[name]]
+    one_image_is_one_shape(
+      before.graph, image, root, after.graph, shapes.shape_of, twin, shapes.graph,
+    )
   }
 
   true

@@ -1,6 +1,7 @@
 // What it means for two types to have the same shape, however that's worked out. Only claims use
 // this.
 
+import ./linker { Linked }
 import ./type_graph { TypeGraph, keeps_shape, keeps_shapes }
 
 pub spec data Depth { levels: Int }
@@ -27,6 +28,13 @@ pub spec fn agree_down_to(
     and (levels <= 0 or every position, part in first.parts {
       agree_down_to(levels - 1, left, part, right, second.parts[position])
     })
+}
+
+// Whether a type in one schema has the shape of a type in another, or in the same one.
+pub spec fn are_alike(left: Linked, one: Str, right: Linked, other: Str) -> Bool {
+  left.roots.get(one) is some(root)
+    and right.roots.get(other) is some(twin)
+    and same_shape(left.graph, root, right.graph, twin)
 }
 
 // Whether nodes of one shape always get one number.
@@ -156,34 +164,21 @@ proof fn agreement_carries_over(
   }
 }
 
-// Nodes have one shape exactly when their images do.
-pub proof fn images_compare_the_same(
+// Two nodes compare as any two others of their shapes do.
+pub proof fn twins_compare_the_same(
   left: TypeGraph,
-  left_image: [Size],
-  left_target: TypeGraph,
   one: Int,
-  right: TypeGraph,
-  right_image: [Size],
-  right_target: TypeGraph,
   other: Int,
+  right: TypeGraph,
+  one_twin: Int,
+  other_twin: Int,
 ) {
-  require keeps_shapes(left, left_image, left_target), 0 <= one < left.nodes.size
-  require keeps_shapes(right, right_image, right_target), 0 <= other < right.nodes.size
+  require same_shape(left, one, right, one_twin), same_shape(left, other, right, other_twin)
 
-  claim same_shape(left, one, right, other)
-    == same_shape(left_target, left_image[one], right_target, right_image[other])
+  claim same_shape(left, one, left, other) == same_shape(right, one_twin, right, other_twin)
 
-  image_has_the_same_shape(left, left_image, left_target, one)
-  image_has_the_same_shape(right, right_image, right_target, other)
-  same_shape_carries_over(left, one, left_target, left_image[one], right, other)
-  same_shape_carries_over(
-    right,
-    other,
-    right_target,
-    right_image[other],
-    left_target,
-    left_image[one],
-  )
+  same_shape_carries_over(left, one, right, one_twin, left, other)
+  same_shape_carries_over(left, other, right, other_twin, right, one_twin)
 }
 
 // Nodes with one image have one shape.
