@@ -107,8 +107,31 @@ pub fn Schema.accepts(self, name: Str, value: json.Tree) -> Bool fails UnknownTy
 
 // Returns each group of two or more names that have one shape, in the order of their definitions.
 pub fn Schema.duplicates(self) -> List<List<Text>> {
+  claim every one in @definitions {
+    every other in @definitions {
+      if one.name != other.name {
+        @is_like(one.name, self, other.name)
+          == any names in result { names.has(one.name) and names.has(other.name) }
+      }
+    }
+  }
+
+  claim every names in result {
+    names.size > 1 and every name in names { @has(name) }
+  }
+
   var groups = Map<Size, List<Text>>()
-  for definition in @definitions {
+  for done, definition in @definitions {
+    invariant every earlier in @definitions[..done] {
+      groups.get(@shape_of(earlier)) is some(names) and names.has(earlier.name)
+    }
+
+    invariant every shape, names in groups {
+      every name in names {
+        @linked.roots.get(name) is some(root) and @shapes.shape_of[root] == shape
+      }
+    }
+
     groups.get_or_insert(@shape_of(definition), []).push(definition.name)
   }
 
@@ -125,6 +148,7 @@ pub fn Schema.canonical_text(self, name: Str) -> Text fails UnknownType {
 // Returns a shortest path to where two types differ, or none if they have the same shape.
 pub fn Schema.difference(self, left: Str, right: Str) -> Difference? fails UnknownType {
   claim succeeds == (@has(left) and @has(right))
+  claim if succeeds { (result is none) == @is_like(left, self, right) }
   claim if succeeds {
     match result {
       some(found) => @differ_at(left, right, found.path)

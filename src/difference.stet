@@ -41,7 +41,27 @@ pub Difference is Shown {
 pub spec fn end_of(types: TypeGraph, start: Size, path: [Step]) -> Size? {
   step = path.last() else return start
   node = try types.nodes.get(try end_of(types, start, path[..path.size - 1]))
-  node.parts.get(try part_for(node.head, step))
+  node.parts.get(try position_named_by(step, node.head))
+}
+
+// This must stay apart from `part_for`, or one slip would change both.
+pub spec fn position_named_by(step: Step, head: Head) -> Int? {
+  match step {
+    :field(name) => if head is :record(labels) {
+      labels.find_where(label => label.name == name)
+    } else {
+      none
+    }
+    :case(name) => if head is :variant(names) {
+      names.find_where(other => other == name)
+    } else {
+      none
+    }
+    :tuple_item(index) => if head is :tuple(size) and index < size { index } else { none }
+    :list_item => if head is :list { 0 } else { none }
+    :map_value => if head is :map { 0 } else { none }
+    :non_null => if head is :nullable { 0 } else { none }
+  }
 }
 
 // Whether a path can be followed in both types, and leads to different heads.
@@ -84,7 +104,8 @@ pub proof fn one_shape_never_differs(
 }
 
 pub fn between(types: TypeGraph, shapes: Shapes, left: Size, right: Size) -> Difference? {
-  proved require keeps_shapes(types, shapes.shape_of, shapes.graph)
+  proved require keeps_shapes(types, shapes.shape_of, shapes.graph), types.is_sorted()
+  claim (result is none) == (shapes.shape_of[left] == shapes.shape_of[right])
   claim match result {
     some(found) => differ_at(types, left, right, found.path)
     none => every path: List<Step> { not differ_at(types, left, right, path) }
@@ -186,6 +207,7 @@ fn step_to(head: Head, position: Size) -> Step {
 }
 
 fn follow(types: TypeGraph, start: Size, path: [Step]) -> Size {
+  proved require types.is_sorted()
   claim end_of(types, start, path) == result
 
   var at = start
@@ -198,6 +220,8 @@ fn follow(types: TypeGraph, start: Size, path: [Step]) -> Size {
 }
 
 fn part_for(head: Head, step: Step) -> Size? {
+  claim if head.is_sorted() { result == position_named_by(step, head) }
+
   match (head, step) {
     (:record(_), :field(name)) | (:variant(_), :case(name)) => head.position_of(name)
     (:tuple(size), :tuple_item(index)) if index < size => index
