@@ -1,7 +1,10 @@
 // Finds which nodes have the same shape, by Hopcroft's partition refinement.
 
 import ./partition { Partition }
-import ./sameness { joins_all_alike, one_image_is_one_shape, same_shape, same_shape_unrolls }
+import ./sameness {
+  has_no_twins, image_has_the_same_shape, joins_all_alike, one_image_is_one_shape, same_shape,
+  same_shape_unrolls, twins_compare_the_same,
+}
 import ./type_graph { Head, Node, TypeGraph, check_image, keeps_shapes }
 
 // `graph` has one node for each shape, and `shape_of` leads there from each of the original nodes.
@@ -18,7 +21,7 @@ pub spec fn Shapes.are_those_of(self, graph: TypeGraph) -> Bool {
 
 // That it never separates nodes of one shape is proved. That it separates all others is checked.
 pub fn find_shapes(graph: TypeGraph) -> Shapes {
-  claim result.are_those_of(graph)
+  claim result.are_those_of(graph) and has_no_twins(result.graph)
 
   shapes = propose_shapes(graph)
   if not check_image(graph, shapes.shape_of, shapes.graph) {
@@ -33,11 +36,24 @@ pub fn find_shapes(graph: TypeGraph) -> Shapes {
     one_image_is_one_shape(graph, shapes.shape_of, one, graph, shapes.shape_of, other, shapes.graph)
   }
 
+  prove every one, shape in shapes.shape_of {
+    every other, twin in shapes.shape_of {
+      same_shape(shapes.graph, shape, shapes.graph, twin) == (shape == twin)
+    }
+  } by {
+    image_has_the_same_shape(graph, shapes.shape_of, shapes.graph, one)
+    image_has_the_same_shape(graph, shapes.shape_of, shapes.graph, other)
+    twins_compare_the_same(graph, one, other, shapes.graph, shape, twin)
+  }
+
   shapes
 }
 
 fn propose_shapes(graph: TypeGraph) -> Shapes {
   claim joins_all_alike(graph, result.shape_of)
+  claim every at in 0..result.graph.nodes.size {
+    any shape in result.shape_of { shape == at }
+  }
 
   var partition = partition_by_head(graph)
   refine(edit partition, graph)
@@ -46,6 +62,10 @@ fn propose_shapes(graph: TypeGraph) -> Shapes {
   var first_nodes = Map<Size, Size>(), shape_of = List<Size>()
   for at, block in partition.block_of {
     invariant shape_of.size == at
+    invariant every number in 0..first_nodes.size {
+      any shape in shape_of { shape == number }
+    }
+
     invariant every done, shape in shape_of {
       shape < first_nodes.size and first_nodes.entry_list()[shape].key == partition.block_of[done]
     }

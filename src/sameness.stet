@@ -37,6 +37,13 @@ pub spec fn are_alike(left: Linked, one: Str, right: Linked, other: Str) -> Bool
     and same_shape(left.graph, root, right.graph, twin)
 }
 
+// Whether each node has its own shape, and no other node has it.
+pub spec fn has_no_twins(graph: TypeGraph) -> Bool {
+  every one in 0..graph.nodes.size {
+    every other in 0..graph.nodes.size { same_shape(graph, one, graph, other) == (one == other) }
+  }
+}
+
 // Whether nodes of one shape always get one number.
 pub spec fn joins_all_alike(graph: TypeGraph, number_of: [Size]) -> Bool {
   number_of.size == graph.nodes.size and every one in 0..number_of.size {
