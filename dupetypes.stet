@@ -3,6 +3,8 @@
 
 pub module
 
+part src/proofs/dupetypes
+
 import json
 import scan
 import ./src/canonical
@@ -56,6 +58,7 @@ pub type Schema {
 }
   claim spelling.spells_all(@linked.graph, @linked.roots, @definitions)
   claim @shapes.are_those_of(@linked.graph) and sameness.has_no_twins(@shapes.graph)
+  claim @shapes.graph.has_each_distinct_type_once()
 
 // Returns the definitions in the notation that `parse` reads.
 pub Schema is Shown {
@@ -142,40 +145,12 @@ pub fn Schema.duplicates(self) -> List<List<Text>> {
 // Returns text that two types have in common exactly when they have the same shape, even if they're
 // in different schemas. It's a schema itself, whose first definition is the type.
 pub fn Schema.canonical_text(self, name: Str) -> Text fails UnknownType {
-  numbered = numbering.numbered_from(@shapes.graph, @shapes.shape_of[@root(name)])
-  syntax.definitions_text(canonical.canonical_definitions(numbered))
+  syntax.definitions_text(@canonical_definitions(name))
 }
 
-pub proof fn one_shape_has_one_text(left: Schema, one: Text, right: Schema, other: Text) {
-  require left.is_like(one, right, other)
-
-  claim if left.canonical_text(one) returns ours {
-    if right.canonical_text(other) returns theirs { ours == theirs }
-  }
-
-  root = left.linked.roots[one]
-  twin = right.linked.roots[other]
-  shape = left.shapes.shape_of[root]
-  twin_shape = right.shapes.shape_of[twin]
-  sameness.image_has_the_same_shape(
-    left.linked.graph, left.shapes.shape_of, left.shapes.graph, root,
-  )
-  sameness.image_has_the_same_shape(
-    right.linked.graph, right.shapes.shape_of, right.shapes.graph, twin,
-  )
-  sameness.same_shape_carries_over(
-    left.linked.graph, root, left.shapes.graph, shape, right.linked.graph, twin,
-  )
-  sameness.same_shape_carries_over(
-    right.linked.graph, twin, right.shapes.graph, twin_shape, left.shapes.graph, shape,
-  )
-  if numbering.numbered_from(left.shapes.graph, shape) returns ours {
-    if numbering.numbered_from(right.shapes.graph, twin_shape) returns theirs {
-      numbering.one_shape_has_one_numbering(
-        left.shapes.graph, shape, ours, right.shapes.graph, twin_shape, theirs,
-      )
-    }
-  }
+fn Schema.canonical_definitions(self, name: Str) -> List<Definition> fails UnknownType {
+  shape = @shapes.shape_of[@root(name)]
+  canonical.canonical_definitions(numbering.numbered_from(@shapes.graph, shape))
 }
 
 // Returns a shortest path to where two types differ, or none if they have the same shape.

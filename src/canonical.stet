@@ -3,8 +3,12 @@
 // It sees only what numbering.stet gives it, which is the same in every schema. Users store the
 // text, so any change to these rules breaks their comparisons.
 
-import ./numbering { Numbered }
+part proofs/canonical
+
+import ./numbering { Numbered, is_copy, is_numbering, met_after }
+import ./sameness { Depth, agree_down_to, same_shape }
 import ./syntax { Case, Definition, Field, Type }
+import ./type_graph { TypeGraph }
 
 // Deeper types get a definition of their own, so that a long chain stays readable, and parses.
 const max_inline_depth = 8
@@ -12,15 +16,29 @@ const max_inline_depth = 8
 // Returns the definition of the first shape, and then those that it needs, in order of first
 // mention.
 pub fn canonical_definitions(shapes: [Numbered]) -> List<Definition> {
+  proved require is_writable(shapes)
+  claim can_be_read_from(shapes, result)
+
   var writer = Writer.new(shapes), definitions = List<Definition>()
   _ = writer.name_of(0)
   while definitions.size < writer.names.size {
+    invariant writer.is_sound(), writer.shapes == shapes
+    invariant definitions.size <= writer.names.size, writer.names.keys().first() == 0
+    invariant every names: Map<Size, Text> {
+      if includes(names, writer.names) {
+        every index, definition in definitions {
+          is_defined(shapes, names, writer.names.keys()[index], definition)
+        }
+      }
+    }
+
     at = writer.names.key_at(definitions.size)
     name = writer.name_of(at)
     body = writer.spelled_out(at, 0)
     definitions.push(Definition { name, body, is_distinct: shapes[at].head is :distinct(_) })
   }
 
+  prove are_defined(shapes, writer.names, definitions)
   definitions
 }
 
@@ -34,6 +52,9 @@ type Writer {
 }
 
 fn Writer.new(shapes: [Numbered]) -> Writer {
+  claim if is_writable(shapes) { result.is_sound() }
+  claim result.shapes == shapes and result.names.is_empty() and shapes.size > 0
+
   var mentions = List.filled(shapes.size, 0), distinct_names = Set<Text>()
   mentions[0] = 1
   for shape in shapes {
@@ -45,9 +66,24 @@ fn Writer.new(shapes: [Numbered]) -> Writer {
 }
 
 fn Writer.spelled_out(edit self, at: Size, depth: Int) -> Type {
+  proved require @is_sound()
+  claim @is_sound() and @follows(old self)
+  claim every names: Map<Size, Text> {
+    if includes(names, @names) { is_body(@shapes, names, at, result) }
+  }
+
   node = @shapes[at]
   var parts = List<Type>()
-  for part in node.parts {
+  for done, part in node.parts {
+    invariant @is_sound(), @follows(old self), parts.size == done
+    invariant every names: Map<Size, Text> {
+      if includes(names, @names) {
+        every position, written in parts {
+          is_written(@shapes, names, node.parts[position], written)
+        }
+      }
+    }
+
     parts.push(
       if @needs_name(part, depth + 1) {
         :named(@name_of(part))
@@ -82,6 +118,10 @@ fn Writer.needs_name(self, at: Size, depth: Int) -> Bool {
 }
 
 fn Writer.name_of(edit self, at: Size) -> Text {
+  proved require @is_sound()
+  claim @is_sound() and @follows(old self) and @names.get(at) == result
+  claim if (old @names).is_empty() { @names.keys() == [at] }
+
   if not @names.has(at) {
     name = if @shapes[at].head is :distinct(own_name) { own_name } else { @fresh_name() }
     @names[at] = name
@@ -91,6 +131,11 @@ fn Writer.name_of(edit self, at: Size) -> Text {
 }
 
 fn Writer.fresh_name(edit self) -> Text {
+  proved require @next_number >= 0
+  claim identical(self, Writer { ..old self, next_number: @next_number })
+  claim @next_number > old @next_number and not @distinct_names.has(result)
+  claim is_made_up(result, @next_number) and not is_made_up(result, old @next_number)
+
   loop {
     name = "T{@next_number}"
     @next_number += 1

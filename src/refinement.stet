@@ -22,6 +22,7 @@ pub spec fn Shapes.are_those_of(self, graph: TypeGraph) -> Bool {
 // That it never separates nodes of one shape is proved. That it separates all others is checked.
 pub fn find_shapes(graph: TypeGraph) -> Shapes {
   claim result.are_those_of(graph) and has_no_twins(result.graph)
+  claim if graph.has_each_distinct_type_once() { result.graph.has_each_distinct_type_once() }
 
   shapes = propose_shapes(graph)
   if not check_image(graph, shapes.shape_of, shapes.graph) {

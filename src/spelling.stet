@@ -15,6 +15,7 @@ pub spec fn spells_all(
     }
     and every definition in definitions { spells_definition(graph, roots, definition) }
     and graph.is_sorted()
+    and graph.has_each_distinct_type_once()
 }
 
 pub spec fn spells_definition(

@@ -79,6 +79,14 @@ pub spec fn TypeGraph.is_sorted(self) -> Bool {
   every node in @nodes { node.head.is_sorted() }
 }
 
+pub spec fn TypeGraph.has_each_distinct_type_once(self) -> Bool {
+  every at, node in @nodes {
+    every other, twin in @nodes {
+      if node.head is :distinct(_) and node.head == twin.head { at == other }
+    }
+  }
+}
+
 // Whether `image` takes each node to one in `target` that has the same head, and whose parts are
 // the images of its parts. If so, the two unroll into the same tree, so they have the same shape.
 pub spec fn keeps_shapes(source: TypeGraph, image: [Size], target: TypeGraph) -> Bool {

@@ -64,6 +64,9 @@ spec fn Linker.is_sound(self) -> Bool {
     and every at, node in @nodes {
       node.head.is_sorted() and @written_parts[at].size == node.parts.size
     }
+    and every at, node in @nodes {
+      if node.head is :distinct(name) { @roots.get(name) == at }
+    }
     and every container in @unfinished { @knows(container) }
 }
 
