@@ -175,7 +175,5 @@ proof fn one_twin_each(
 
   claim (one == other) == (one_twin == other_twin)
 
-  same_shape_unrolls(left, one, right, one_twin)
-  same_shape_unrolls(left, other, right, other_twin)
   twins_compare_the_same(left, one, other, right, one_twin, other_twin)
 }

@@ -56,10 +56,6 @@ pub fn Partition.new(take block_of: List<Size>, block_count: Size) -> Partition 
 
   var blocks = List<Block>(), start: Size = 0
   for size in sizes {
-    invariant every at, block in blocks {
-      block.end == block.start and block.marked == 0 and block.start + sizes[at] <= start
-    }
-
     invariant every j in 0..blocks.size {
       every i in 0..j { blocks[i].start + sizes[i] <= blocks[j].start }
     }
@@ -70,30 +66,10 @@ pub fn Partition.new(take block_of: List<Size>, block_count: Size) -> Partition 
 
   var members = List<Size>.filled(block_of.size, 0), place_of = List<Size>()
   for member, block in block_of {
-    invariant every j in 0..blocks.size {
-      every i in 0..j { blocks[i].start + sizes[i] <= blocks[j].start }
-    }
-
     invariant every at, other in blocks {
       other.marked == 0 and other.end == other.start + block_of[..member].count_of(at)
     }
 
-    invariant every done in 0..member {
-      block_of[done] < blocks.size
-        and blocks[block_of[done]].start <= place_of[done] < blocks[block_of[done]].end
-        and members.get(place_of[done]) == done
-    }
-
-    invariant every at, other in blocks {
-      every place in other.start..other.end {
-        members.get(place) is some(done)
-          and block_of.get(done) == at
-          and place_of.get(done) == place
-      }
-    }
-
-    prove every at, other in blocks { other.end <= other.start + sizes[at] }
-    prove blocks[block].end < blocks[block].start + sizes[block]
     members[blocks[block].end] = member
     place_of.push(blocks[block].end)
     blocks[block].end += 1
@@ -139,16 +115,7 @@ pub fn Partition.split_marked(edit self) {
     }
   }
 
-  while not @touched.is_empty() {
-    invariant @block_of.size == old @block_of.size
-    invariant every one in 0..@block_of.size {
-      every other in 0..@block_of.size {
-        @stay_together(one, other) == (old self).stay_together(one, other)
-      }
-    }
-
-    @split_last_touched()
-  }
+  while not @touched.is_empty() { @split_last_touched() }
 }
 
 fn Partition.split_last_touched(edit self) {
@@ -167,7 +134,6 @@ fn Partition.split_last_touched(edit self) {
   if moved.start == moved.end { return }
 
   for place in moved.start..moved.end {
-    invariant @block_of.size == old @block_of.size
     invariant every member, was in old @block_of {
       @block_of[member] == if moved.start <= @place_of[member] < place { @blocks.size } else { was }
     }

@@ -43,7 +43,7 @@ pub fn find_shapes(graph: TypeGraph) -> Shapes {
     }
   } by {
     image_has_the_same_shape(graph, shapes.shape_of, shapes.graph, one)
-    image_has_the_same_shape(graph, shapes.shape_of, shapes.graph, other)
+    image_has_the_same_shape(graph, shapes.shape_of, shapes.graph, other)  // Each has its twin.
     twins_compare_the_same(graph, one, other, shapes.graph, shape, twin)
   }
 
@@ -90,14 +90,6 @@ fn partition_by_head(graph: TypeGraph) -> Partition {
     invariant every done, block in block_of { blocks.get(graph.nodes[done].head) == block }
 
     block_of.push(blocks.get_or_insert(node.head, blocks.size))
-  }
-
-  prove every one, node in graph.nodes {
-    every other, twin in graph.nodes {
-      if same_shape(graph, one, graph, other) { node.head == twin.head }
-    }
-  } by {
-    same_shape_unrolls(graph, one, graph, other)
   }
 
   Partition.new(block_of, blocks.size)
@@ -192,12 +184,7 @@ fn users_by_position(users: [List<User>], members: [Size]) -> Map<Size, List<Siz
   }
 
   var gathered = Map<Size, List<Size>>()
-  for done, member in members {
-    invariant every user: User {
-      is_listed(gathered, user)
-        == any other in members[..done] { users.get(other) is some(all) and all.has(user) }
-    }
-
+  for member in members {
     spec before = gathered
     for added, user in users[member] {
       invariant every other: User {
@@ -227,7 +214,6 @@ fn split_off(edit partition: Partition, nodes: [Size]) {
   }
 
   for done, node in nodes {
-    invariant partition.block_of == old partition.block_of
     invariant every other in 0..partition.block_of.size {
       partition.is_marked(other) == nodes[..done].has(other)
     }

@@ -205,6 +205,6 @@ pub proof fn one_image_is_one_shape(
   claim same_shape(left, one, right, other)
 
   image_has_the_same_shape(left, left_image, target, one)
-  image_has_the_same_shape(right, right_image, target, other)
+  image_has_the_same_shape(right, right_image, target, other)  // Both have the image's shape.
   same_shape_carries_over(right, other, target, right_image[other], left, one)
 }

@@ -153,7 +153,7 @@ proof fn readings_agree(
     prove right.names.keys().find(other) == index
     definition = definitions[index]
     prove is_defined(left.shapes, left.names, one, definition)
-    prove is_defined(right.shapes, right.names, other, definition)
+    prove is_defined(right.shapes, right.names, other, definition)  // One name has one definition.
     if not definition.is_distinct {
       readings_agree(levels, definitions, definition.body, left, one, right, other)
     } else if levels > 0 {
@@ -168,7 +168,7 @@ proof fn readings_agree(
       )
     }
   } else {
-    prove ours.head == theirs.head
+    prove ours.head == theirs.head  // The written type gives the whole head.
     if levels > 0 {
       prove every position, part in ours.parts {
         agree_down_to(
