@@ -145,6 +145,8 @@ pub fn Schema.duplicates(self) -> List<List<Text>> {
 // Returns text that two types have in common exactly when they have the same shape, even if they're
 // in different schemas. It's a schema itself, whose first definition is the type.
 pub fn Schema.canonical_text(self, name: Str) -> Text fails UnknownType {
+  claim succeeds == @has(name)
+
   syntax.definitions_text(@canonical_definitions(name))
 }
 

@@ -1,4 +1,4 @@
-import dupetypes { Schema, UnknownType }
+import dupetypes { Definition, Schema, UnknownType }
 import random
 import ./model
 import ./samples { copies, random_definitions, random_value, sample }
@@ -24,6 +24,19 @@ test "a distinct type keeps its name, which no other shape is given" {
   expect canonical("distinct A = [A]") == "distinct A = [A]\n"
   expect canonical("A = (T0, T2, A)  distinct T0 = int  distinct T2 = int")
     == "T1 = (T0, T2, T1)\ndistinct T0 = int\ndistinct T2 = int\n"
+}
+
+test "in two schemas, distinct types of one name differ if their bodies do" {
+  expect canonical("A = [Id]  distinct Id = int") == "T0 = [Id]\ndistinct Id = int\n"
+  expect canonical("A = [Id]  distinct Id = text") == "T0 = [Id]\ndistinct Id = text\n"
+}
+
+// Users store the text, so these are fixed, though any other rule would serve as well.
+test "members are in order of their bytes, and names in order of first mention" {
+  expect canonical(`A = enum { b, "é", a9, a10, "", B, _, "a b" }`)
+    == `T0 = enum { "", B, _, "a b", a10, a9, b, "é" }` + "\n"
+  expect canonical("A = (P, Q, P, Q)  R = enum \{}  Q = map<A>  P = (R, R)")
+    == "T0 = (T1, T2, T1, T2)\nT1 = (T3, T3)\nT2 = map<T0>\nT3 = enum \{}\n"
 }
 
 test "deep nesting is cut into definitions" {
@@ -62,6 +75,32 @@ test "a disguised copy in another schema has the same text, and so has a merged 
     text = first.canonical_text(original.name)
     expect second.canonical_text("Copy{original.name}") == text
     expect merged.schema.canonical_text(merged.renames[original.name]) == text
+  }
+}
+
+test "what the text reads back as has the same shape, by the model" (seed: u64) {
+  definitions = sample(seed)
+  schema = Schema.new(definitions)
+  for definition in definitions {
+    // The model takes one schema, so the made-up names get a prefix. It compares distinct types by
+    // their names alone, so their bodies are compared as types of their own.
+    reread = dupetypes.parse_definitions(schema.canonical_text(definition.name))
+    made_up = reread.filter(it => not it.is_distinct)
+    table = Map<Text, Text>.of(made_up, it => (it.name, "reread {it.name}"))
+    both = definitions + made_up.map(it => model.renamed(it, table))
+    root = model.renamed(reread[0], table).name
+    expect model.is_same_shape(both, definition.name, root)
+
+    for marked in reread.filter(it => it.is_distinct) {
+      original = model.definition_of(definitions, marked.name)
+      expect original.is_distinct
+      bodies = [
+        Definition { name: "one body", body: original.body },
+        Definition { name: "other body", body: model.renamed(marked, table).body },
+      ]
+
+      expect model.is_same_shape(both + bodies, "one body", "other body")
+    }
   }
 }
 
