@@ -1,6 +1,8 @@
-import dupetypes { Definition, Schema, Step, Type, UnknownType }
+import dupetypes { Case, Definition, Field, Schema, Step, Type, UnknownType }
+import json
+import random { Rng }
 import ./model
-import ./samples { sample }
+import ./samples { odd_labels, sample }
 
 fn difference(text: Str) -> Text {
   dupetypes.parse(text).difference("A", "B").map(found => found.text()) else "none"
@@ -26,6 +28,8 @@ test "each side is described by what sets it apart" {
     == "at $: a record whose field b is optional, against a record whose field b is required"
   expect between(`variant { a: int, b: int }`, `variant { a: int }`)
     == "at $: a variant with the case b, against a variant without the case b"
+  expect between(`enum { a }`, `enum { B }`)
+    == "at $: an enum without the choice B, against an enum with the choice B"
   expect between(`enum { y }`, `enum { x }`)
     == "at $: an enum without the choice x, against an enum with the choice x"
   expect difference("distinct A = int  distinct B = int")
@@ -71,5 +75,51 @@ test "any two different types come with a shortest path to where they differ" (s
         expect it.left != it.right
       }
     }
+  }
+}
+
+// Returns most of the labels, and whether each is optional.
+fn random_members(edit rng: Rng, pool: [Text]) -> Map<Text, Bool> {
+  Map<Text, Bool>.of(pool.filter(_ => rng.chance(0.85)), label => (label, rng.chance(0.1)))
+}
+
+fn with_members(kind: Str, members: Map<Text, Bool>) -> Type {
+  holds: Type = :primitive(:int)
+  match kind {
+    "an enum" => :enum(members.keys())
+    "a variant" => :variant(members.map((name, _) => Case { name, holds }))
+    else => :record(members.map((name, is_optional) => Field { name, holds, is_optional }))
+  }
+}
+
+// Says what sets `ours` apart, or returns none if nothing does.
+fn dispute(noun: Str, ours: Map<Text, Bool>, theirs: Map<Text, Bool>) -> Text? {
+  labels = (ours.keys() + theirs.keys()).sorted()
+  if labels.first_where(it => ours.has(it) != theirs.has(it)) is some(label) {
+    return "{if ours.has(label) { "with" } else { "without" }} the {noun} {printed(label)}"
+  }
+
+  label = try labels.first_where(it => noun == "field" and ours[it] != theirs[it])
+  "whose field {printed(label)} is {if ours[label] { "optional" } else { "required" }}"
+}
+
+fn printed(label: Str) -> Text {
+  is_word = label.bytes.all(c => c is 'a'..='z' | 'A'..='Z' | '0'..='9' | '_' | '.')
+  if is_word and label != "" { label } else { json.encode(label) }
+}
+
+test "the words name the first member that's really in dispute" (seed: u64) {
+  var rng = random.new(seed)
+  pool = rng.sample(odd_labels, rng.between(1, 12))
+  ours = random_members(edit rng, pool)
+  theirs = random_members(edit rng, pool)
+  for (kind, noun) in [("an enum", "choice"), ("a variant", "case"), ("a record", "field")] {
+    found = Schema.new([
+      Definition { name: "A", body: with_members(kind, ours) },
+      Definition { name: "B", body: with_members(kind, theirs) },
+    ]).difference("A", "B")
+
+    expect found.map(it => it.left) == dispute(noun, ours, theirs).map(words => "{kind} {words}")
+    expect found.map(it => it.right) == dispute(noun, theirs, ours).map(words => "{kind} {words}")
   }
 }
