@@ -131,6 +131,12 @@ fn parse_quoted(edit input: Scanner) -> Text {
 
   if not input.eat("\"") { fail input.error_at(start, "this quote is never closed") }
 
-  json.try_decode<Text>(input.text_since(start))
+  // Every such half would be read as U+FFFD, so that two different names would become one.
+  written = input.text_since(start)
+  if json.has_lone_surrogate(written) {
+    fail input.error_at(start, "a name can't have half of a surrogate pair")
+  }
+
+  json.try_decode<Text>(written)
     else fail input.error_at(start, "a name in quotes has to be a valid JSON string")
 }

@@ -31,7 +31,15 @@ test "a mistake is reported with its place" {
   expect complaint("A = int?") == "1:8 expected a type's name"
   expect complaint("text = int") == "1:1 text is a keyword, so as a type's name it needs quotes"
   expect complaint(`A = "B\"`) == "1:5 this quote is never closed"
-  expect complaint(`A = "\x"`) == "1:5 a name in quotes has to be a valid JSON string"
+  expect complaint(each(`A = "\x"`, `A = "\é"`))
+    == "1:5 a name in quotes has to be a valid JSON string"
+}
+
+test "half of a surrogate pair is refused, since all of them would read alike" {
+  expect complaint(each(`A = "\ud800"`, `A = "a\udc00b"`, `A = "\ude00\ud83d"`))
+    == "1:5 a name can't have half of a surrogate pair"
+  expect reprinted(`A = enum { "\ud83d\ude00", "\\ud800", "\ufffd" }`)
+    == `A = enum { "😀", "\\ud800", "�" }` + "\n"
 }
 
 test "nesting is limited to 1000 levels" {
@@ -67,7 +75,7 @@ const tokens: List<Text> = [
 ]
 
 test "any text is either refused or understood" (picks: List<u8>) {
-  text = "A = " + picks.map(pick => tokens[Int(pick) % tokens.size]).join(" ")
+  text = "A = " + picks.map(pick => tokens[Int(pick) % tokens.size]).join(each(" ", ""))
   definitions = parse_definitions(text) catch e {
     expect e.offset <= text.size
     return
