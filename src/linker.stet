@@ -214,8 +214,20 @@ fn Linker.push(
 }
 
 // Sorts the members of a record, a variant or an enum, and refuses two with one name.
-fn by_name<T>(members: [T], name_of: fn(T) -> Str, definition: Str) -> List<read T> {
-  claim if succeeds { is_permutation(result, members) }
+fn by_name<T: Equal>(members: [T], name_of: fn(T) -> Str, definition: Str) -> List<read T> {
+  claim if succeeds { result.size == members.size }
+  claim if succeeds {
+    every member in members {
+      any found in result { found == member }
+    }
+  }
+
+  claim if succeeds {
+    every found in result {
+      any member in members { found == member }
+    }
+  }
+
   claim if succeeds {
     every j in 0..result.size {
       every i in 0..j { name_of(result[i]) < name_of(result[j]) }
