@@ -53,7 +53,10 @@ test "recursion is followed to the end of the value" {
 }
 
 test "an unknown type is refused" {
-  expect dupetypes.parse("A = any").accepts("B", :null) fails UnknownType { name: "B" }
+  schema = dupetypes.parse("A = any")
+  expect schema.has("A") and not schema.has(each("B", "a", ""))
+  expect schema.accepts("B", :null) fails UnknownType { name: "B" }
+  expect UnknownType { name: "int" }.text() == `the schema has no type named "int"`
 }
 
 test "it agrees with the model" (seed: u64) {
