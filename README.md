@@ -70,22 +70,42 @@ fields, cases and choices. A distinct type accepts what its body does, but its n
 shape. So it's never merged away, and `[UserId]` is never merged with `[OrderId]`.
 
 ## What's proved
-- **Merging never changes which values a type accepts.** Every old name leads to a type in the merged
-  schema for which `accepts` gives the same answer, on every JSON value (proved.stet).
-- **A path from `difference` is real.** It can be followed in both types, and they differ at its end.
-- **If `difference` returns none,** no path leads to a difference, and the two types accept the same
-  values.
+The proofs start from a list of `Definition`s, so they don't cover reading or printing text. They're
+about calls that return, and don't rule out a panic. The claims are in dupetypes.stet, proved.stet and
+src/proofs/dupetypes.stet.
 
-The refinement, the merge and the search for a path aren't proved themselves. Their answers are checked
-on every call, in linear time, and a wrong one would panic. What's proved is that an answer which passes
-its check has these properties. The proofs start from the graph that definitions are turned into.
+- **A schema means what was written.** Its graph keeps each name, optional mark, distinct mark and
+  reference of its definitions, with the members sorted by name (src/spelling.stet). Below, two types
+  have one shape if they unroll from there into the same tree (src/sameness.stet).
+- **`accepts` follows the table above,** for every definition and JSON value (src/meaning.stet).
+- **No duplicate is missed.** Types of one shape are in one group of `duplicates`, get one name from
+  `merge`, and have no `difference`.
+
+The next ones also rest on checks that run on every call, in linear time: that no group holds two
+shapes, that a merge's new types have the old ones' shapes, and that a path ends at a difference. The
+code that proposes those answers isn't proved to pass. A wrong answer would panic, and not be returned.
+
+- **Merging never changes which values a type accepts.** Every old name leads to a type in the merged
+  schema that has its shape, and for which `accepts` gives the same answer on every JSON value.
+- **Only types of one shape are grouped or merged,** and after a merge no two definitions have one shape.
+- **A distinct type keeps its name and its mark.** Only a bare alias is ever merged with it. Two types
+  aren't merged if a path leads to it in one, and to something else in the other.
+- **Types of one shape get the same canonical text,** even in different schemas.
+- **Types of different shapes get different canonical definitions,** even in different schemas. That
+  those are then printed as different texts is only tested.
+- **`difference` returns a path for any two types of different shapes.** It can be followed in both
+  types, and they differ at its end. If it returns none, the two accept the same values.
 
 ## What's only tested
-These are tested by examples, and on random schemas against slow, plain models (tests/):
-- Reading and printing text, turning definitions into a graph, and that `accepts` follows the table above.
-- That no duplicate is missed, that distinct types keep their names, and that those checks never panic.
-- That canonical texts are equal exactly when shapes are, and that they read back as the same type.
-- That a path is a shortest one, that its steps name the right fields, and the words that describe its end.
+These are tested by examples, and on random schemas, mostly against slow, plain models (tests/):
+- Reading and printing text, and `with_prefix`.
+- That valid definitions are accepted, that invalid ones get the right error, and that no call panics.
+- That other type names, another order of members or unrolled recursion lead to the same tree.
+- Which of a group's names a merge keeps, and the order of definitions, fields and groups.
+- The layout of canonical text, and that it reads back as the same type.
+- That a path is a shortest one, how it's printed, and the words that describe its end.
+
+The speed below isn't proved either, and test/large.stet prints its times without judging them.
 
 ## Speed
 Finding the shapes takes O(m log m) time for m fields and other parts, by Hopcroft's algorithm.
