@@ -150,10 +150,10 @@ proof fn readings_agree(
   theirs = right.shapes[other]
   if written is :named(name) {
     index = left.names.keys().find(one) else 0
-    prove right.names.keys().find(other) == index
+    prove right.names.keys().find(other) == index  // One name has one definition.
     definition = definitions[index]
     prove is_defined(left.shapes, left.names, one, definition)
-    prove is_defined(right.shapes, right.names, other, definition)  // One name has one definition.
+    prove is_defined(right.shapes, right.names, other, definition)  // It defines both shapes.
     if not definition.is_distinct {
       readings_agree(levels, definitions, definition.body, left, one, right, other)
     } else if levels > 0 {
