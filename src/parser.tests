@@ -17,6 +17,12 @@ test "spaces, comments and trailing commas mean nothing" {
     == "A = \{ a?: ?A, b: (int) }\ndistinct B = map<A>\n"
 }
 
+test "a comment ends at a carriage return" {
+  expect reprinted("# ids\rA = int\r") == "A = int\n"
+  expect reprinted("A = \{ a: int, # why\r b: int,\n c: int }")
+    == "A = \{ a: int, b: int, c: int }\n"
+}
+
 test "a name may start with a keyword, or be one in quotes" {
   expect parse_definitions(`distinction = integer "int" = "a\"\u00e9\\"`) == [
     Definition { name: "distinction", body: :named("integer") },
