@@ -10,7 +10,9 @@ const max_nesting = 1000
 const quote_or_backslash = ascii_set("\"\\")
 
 pub fn parse_definitions(text: Str) -> List<Definition> fails ParseError {
-  var input = scan.new(text, scan.Comments { line: "#" }), definitions = List<Definition>()
+  // The scanner only ends a line, and so a comment, at LF. This leaves every offset as it was.
+  source = text.replace("\r\n", " \n").replace("\r", "\n")
+  var input = scan.new(source, scan.Comments { line: "#" }), definitions = List<Definition>()
   while input.skip_to_token() is not none {
     is_distinct = input.eat_keyword("distinct", word_characters)
     name = parse_type_name(edit input, "a type's name")
