@@ -23,6 +23,11 @@ test "a comment ends at a carriage return" {
     == "A = \{ a: int, b: int, c: int }\n"
 }
 
+test "a byte-order mark is skipped at the start, and only there" {
+  expect reprinted(each("\u{feff}A = int", "\u{feff}# ids\r\nA = int\r\n")) == "A = int\n"
+  expect complaint("A = int\n\u{feff}B = int") == "2:1 expected a type's name"
+}
+
 test "a name may start with a keyword, or be one in quotes" {
   expect parse_definitions(`distinction = integer "int" = "a\"\u00e9\\"`) == [
     Definition { name: "distinction", body: :named("integer") },
