@@ -6,6 +6,7 @@ import json
 import random { Rng }
 import ./samples { sample }
 
+const file_starts: List<Text> = ["", "\u{feff}"]
 const line_ends: List<Text> = ["\n", "\r\n", "\r"]
 const comments: List<Text> = ["#", "# why", "# A = int", "# \"", "## \\", "# é }"]
 
@@ -58,7 +59,7 @@ fn random_lines(edit rng: Rng, definitions: [Definition]) -> List<Text> {
 }
 
 test "spaces, comments and any mix of line ends leave the definitions as they are" (seed: u64) {
-  var rng = random.new(seed), text = ""
+  var rng = random.new(seed), text = each(file_starts)
   definitions = sample(seed)
   for line in random_lines(edit rng, definitions) {
     text.add(line + line_ends[rng.below(line_ends.size)])
@@ -70,7 +71,7 @@ test "spaces, comments and any mix of line ends leave the definitions as they ar
 test "a mistake is reported at its place, however the lines end" (seed: u64) {
   var rng = random.new(seed)
   lines = random_lines(edit rng, sample(seed))
-  text = (lines + ["  = int"]).join(each(line_ends))
+  text = each(file_starts) + (lines + ["  = int"]).join(each(line_ends))
   expect parse_definitions(text) fails ParseError { line, column, offset, .. }
     and (line, column, offset) == (lines.size + 1, 3, text.size - 5)
 }
