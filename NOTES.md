@@ -25,7 +25,8 @@
   `??int` and `?int`, but they aren't merged.
 - A distinct type's name includes its prefix, so two services' `distinct Id` stay apart.
 - Names are compared and sorted by their bytes. A type that's named like a keyword needs quotes.
-- In text, a line ends at LF, CR LF or a lone CR, and so does a comment.
+- In text, a line ends at LF, CR LF or a lone CR, and so does a comment. A byte-order mark at the
+  start is skipped, though it counts in an error's offset and column.
 - In text, a quoted name that has half of a surrogate pair, such as `"\ud800"`, is refused.
 - In text, one definition can be nested 1000 levels deep. Chains of names have no limit.
 - Canonical text sorts members by name. It gives a definition to the type itself, to each distinct

@@ -7,12 +7,14 @@ import ./syntax { Case, Definition, Field, Primitive, Type, is_keyword, word_cha
 // This protects the stack. It counts the levels inside one definition, and not those behind a name.
 const max_nesting = 1000
 
+const byte_order_mark = "\u{feff}"
 const quote_or_backslash = ascii_set("\"\\")
 
 pub fn parse_definitions(text: Str) -> List<Definition> fails ParseError {
   // The scanner only ends a line, and so a comment, at LF. This leaves every offset as it was.
   source = text.replace("\r\n", " \n").replace("\r", "\n")
   var input = scan.new(source, scan.Comments { line: "#" }), definitions = List<Definition>()
+  _ = input.eat(byte_order_mark)
   while input.skip_to_token() is not none {
     is_distinct = input.eat_keyword("distinct", word_characters)
     name = parse_type_name(edit input, "a type's name")
