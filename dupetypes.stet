@@ -17,6 +17,7 @@ import ./src/parser
 import ./src/refinement
 import ./src/renaming
 import ./src/sameness
+import ./src/shortcuts
 import ./src/spelling
 import ./src/syntax
 import ./src/values
@@ -55,10 +56,12 @@ pub type Schema {
   pub readonly definitions: List<Definition>,
   linked: linker.Linked,
   shapes: refinement.Shapes,
+  shortcuts: List<shortcuts.Shortcut>,
 }
   claim spelling.spells_all(@linked.graph, @linked.roots, @definitions)
   claim @shapes.are_those_of(@linked.graph) and sameness.has_no_twins(@shapes.graph)
   claim @shapes.graph.has_each_distinct_type_once()
+  claim shortcuts.are_those_of(@linked.graph, @shortcuts)
 
 // Returns the definitions in the notation that `parse` reads.
 pub Schema is Shown {
@@ -79,7 +82,7 @@ pub fn Schema.new(take definitions: List<Definition>) -> Schema fails SchemaErro
 
   linked = linker.link(definitions)
   shapes = refinement.find_shapes(linked.graph)
-  Schema { definitions, linked, shapes }
+  Schema { definitions, linked, shapes, shortcuts: shortcuts.shortcuts_of(linked.graph) }
 }
 
 pub fn Schema.has(self, name: Str) -> Bool {
@@ -106,7 +109,7 @@ pub fn Schema.accepts(self, name: Str, value: json.Tree) -> Bool fails UnknownTy
     meaning.definition_admits_its_body(@linked, @definitions, definition, value)
   }
 
-  values.accepts(@linked.graph, @root(name), value)
+  values.accepts(@linked.graph, @shortcuts, @root(name), value)
 }
 
 // Returns each group of two or more names that have one shape, in the order of their definitions.

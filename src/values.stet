@@ -1,6 +1,7 @@
 // Which JSON values a type accepts.
 
 import json { Fields, Tree }
+import ./shortcuts { Shortcut, are_those_of }
 import ./syntax { Primitive }
 import ./type_graph { Head, TypeGraph, keeps_shape, keeps_shapes }
 
@@ -82,21 +83,16 @@ pub proof fn image_admits_the_same(
   }
 }
 
-pub fn accepts(graph: TypeGraph, start: Size, value: Tree) -> Bool {
-  proved require graph.is_sorted()
+pub fn accepts(graph: TypeGraph, known: [Shortcut], start: Size, value: Tree) -> Bool {
+  proved require graph.is_sorted(), are_those_of(graph, known)
   claim result == admits(graph, start, value)
 
-  var at = start
-  while graph.nodes[at].head.is_wrapper() {
-    invariant admits(graph, at, value) == admits(graph, start, value)
+  if known[start].is_nullable and value is :null { return true }
 
-    if graph.nodes[at].head is :nullable and value is :null { return true }
-    at = graph.nodes[at].parts[0]
-  }
-
+  at = known[start].core
   node = graph.nodes[at]
   if node.head is :primitive(primitive) { return is_primitive(primitive, value) }
-  if not fits(node.head, value) { return false }
+  if not fits(node.head, known[at].required, value) { return false }
 
   match value {
     :list(items) => for index, item in items {
@@ -105,7 +101,7 @@ pub fn accepts(graph: TypeGraph, start: Size, value: Tree) -> Bool {
       }
 
       part = item_part(node.head, index) else return false
-      if not accepts(graph, node.parts[part], item) { return false }
+      if not accepts(graph, known, node.parts[part], item) { return false }
     }
     :object(members) => for index, member in members.values {
       invariant every done in 0..index {
@@ -114,7 +110,7 @@ pub fn accepts(graph: TypeGraph, start: Size, value: Tree) -> Bool {
       }
 
       part = member_part(node.head, members.names[index]) else return false
-      if not accepts(graph, node.parts[part], member) { return false }
+      if not accepts(graph, known, node.parts[part], member) { return false }
     }
     :null | :bool(_) | :number(_) | :text(_) => {}
   }
@@ -123,17 +119,21 @@ pub fn accepts(graph: TypeGraph, start: Size, value: Tree) -> Bool {
 }
 
 // Whether a value has the form that a head asks for, whatever its items or members are.
-fn fits(head: Head, value: Tree) -> Bool {
+fn fits(head: Head, required: [Size], value: Tree) -> Bool {
   match head {
-    :enum(choices) => value is :text(text) and choices.has(text)
+    :enum(choices) => value is :text(text) and has_choice(choices, text)
     :list => value is :list(_)
     :tuple(size) => value is :list(items) and items.size == size
     :map => value is :object(_)
     :variant(_) => value is :object(members) and members.names.size == 1
-    :record(labels) => value is :object(_)
-      and labels.all(label => label.is_optional or value.get(label.name) is not none)
+    :record(labels) =>
+      value is :object(_) and required.all(position => value.get(labels[position].name) is not none)
     :primitive(_) | :distinct(_) | :nullable => true
   }
+}
+
+fn has_choice(sorted: [Text], text: Str) -> Bool {
+  sorted.get(sorted.partition_point(choice => choice < text)) == text
 }
 
 fn is_primitive(primitive: Primitive, value: Tree) -> Bool {
