@@ -28,7 +28,7 @@
 - In text, a line ends at LF, CR LF or a lone CR, and so does a comment. A byte-order mark at the
   start is skipped, though it counts in an error's offset and column.
 - In text, a quoted name that has half of a surrogate pair, such as `"\ud800"`, is refused.
-- In text, one definition can be nested 1000 levels deep. Chains of names have no limit.
+- One definition can be nested 1000 levels deep, in text or as data. Chains of names have no limit.
 - Canonical text sorts members by name. It gives a definition to the type itself, to each distinct
   type, and to each other shape that's mentioned twice or is more than 8 levels deep, unless that's a
   primitive. Those without a distinct name are T0, T1 and so on, in order of first mention, skipping

@@ -45,8 +45,9 @@ demo/main.stet gathers two services' schemas from files. To build it, run
 | `schema.accepts(name, value)` | Says whether a `json.Tree` is a value of the type. |
 
 Bad text fails with a `ParseError`, which has a line and a column. A `SchemaError` means a name that's
-undefined or defined twice, a member that's listed twice, or a circle such as `A = ?A`. Asking about a
-name that the schema lacks fails with `UnknownType`.
+undefined or defined twice, a member that's listed twice, a circle such as `A = ?A`, or a definition
+that's nested more than 1000 levels deep. Asking about a name that the schema lacks fails with
+`UnknownType`.
 
 ## Types
 A definition is `Name = type`, or `distinct Name = type`. A comment starts with `#`. A name is made of

@@ -4,7 +4,7 @@ part proofs/linker
 
 import graph
 import ./spelling { spells, spells_all, spells_definition }
-import ./syntax { Definition, Type, label_text, type_name_text }
+import ./syntax { Definition, Type, label_text, max_nesting, type_name_text }
 import ./type_graph { Head, Label, Node, TypeGraph }
 
 pub type SchemaError =
@@ -12,6 +12,7 @@ pub type SchemaError =
   | undefined(Mention)
   | listed_twice(Mention)
   | circular(List<Text>)
+  | too_deep(Text)
 
 // A name that appears in a definition.
 pub data Mention { name: Text, definition: Text }
@@ -26,6 +27,7 @@ pub SchemaError is Shown {
         "{type_name_text(definition)} lists {label_text(name)} twice"
       :circular(names) =>
         "nothing but a circle of names defines {names.map(name => type_name_text(name)).join(", ")}"
+      :too_deep(name) => "{type_name_text(name)} is nested more than {max_nesting} levels deep"
     }
   }
 }
@@ -36,6 +38,11 @@ pub data Linked { graph: TypeGraph, roots: Map<Text, Size> }
 
 pub fn link(definitions: [Definition]) -> Linked fails SchemaError {
   claim if succeeds { spells_all(result.graph, result.roots, definitions) }
+
+  // A deeper one couldn't be read back from its text, and might overflow the stack.
+  if definitions.first_where(it => it.body.is_deeper_than(max_nesting)) is some(deep) {
+    fail SchemaError.too_deep(deep.name)
+  }
 
   var linker = Linker {}
   order = wrapping_order(definitions)

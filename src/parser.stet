@@ -2,10 +2,9 @@
 
 import json
 import scan { ParseError, Scanner }
-import ./syntax { Case, Definition, Field, Primitive, Type, is_keyword, word_characters }
-
-// This protects the stack. It counts the levels inside one definition, and not those behind a name.
-const max_nesting = 1000
+import ./syntax {
+  Case, Definition, Field, Primitive, Type, is_keyword, max_nesting, word_characters,
+}
 
 const byte_order_mark = "\u{feff}"
 const quote_or_backslash = ascii_set("\"\\")

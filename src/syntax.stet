@@ -23,6 +23,22 @@ pub data Definition { name: Text, body: Type, is_distinct: Bool = false }
 
 pub fn Definition.is_alias(self) -> Bool { not @is_distinct and @body is :named(_) }
 
+// This protects the stack. It counts the levels inside one definition, and not those behind a name.
+pub const max_nesting = 1000
+
+pub fn Type.is_deeper_than(self, levels: Int) -> Bool {
+  if levels <= 0 { return true }
+
+  match self {
+    :primitive(_) | :named(_) | :enum(_) => false
+    // allow(deep-input): it goes no deeper than `levels`.
+    :nullable(inner) | :list(inner) | :map(inner) => inner.is_deeper_than(levels - 1)
+    :tuple(items) => items.any(item => item.is_deeper_than(levels - 1))
+    :record(fields) => fields.any(field => field.holds.is_deeper_than(levels - 1))
+    :variant(cases) => cases.any(case => case.holds.is_deeper_than(levels - 1))
+  }
+}
+
 // A name that has other characters is written as a JSON string.
 pub const word_characters = ascii_set_where(c => c.is_letter() or c.is_digit() or c is '_' | '.')
 

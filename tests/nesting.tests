@@ -1,6 +1,6 @@
 // Definitions that are built as data have the same limit on nesting as those that are read.
 
-import dupetypes { Case, Definition, Field, ParseError, Schema, Type }
+import dupetypes { Case, Definition, Field, ParseError, Schema, SchemaError, Type }
 import random { Rng }
 
 fn nullables(count: Int) -> List<Definition> {
@@ -10,11 +10,12 @@ fn nullables(count: Int) -> List<Definition> {
 }
 
 test "a schema whose text couldn't be read back is refused" {
-  expect Schema.new(nullables(1000)) fails _
+  expect Schema.new(nullables(1000)) fails :too_deep("A")
+  expect SchemaError.too_deep("A").text() == "A is nested more than 1000 levels deep"
 }
 
 test "a definition that would overflow the stack is refused" {
-  expect Schema.new(nullables(1_000_000)) fails _
+  expect Schema.new(nullables(1_000_000)) fails :too_deep("A")
 }
 
 // Returns a type that has exactly this many levels, of any kinds. Its deepest part may be anywhere.
@@ -61,7 +62,7 @@ test "data is accepted exactly when its text is, and then the schema reads back"
   rng.shuffle(edit definitions)
   if levels > 1000 {
     expect dupetypes.parse(definitions.map(it => it.text()).join("\n")) fails ParseError { .. }
-    expect Schema.new(definitions) fails _
+    expect Schema.new(definitions) fails :too_deep("A")
   } else {
     schema = Schema.new(definitions)
     expect dupetypes.parse(schema.text()).definitions == definitions
