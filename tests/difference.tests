@@ -123,3 +123,14 @@ test "the words name the first member that's really in dispute" (seed: u64) {
     expect found.map(it => it.right) == dispute(noun, theirs, ours).map(words => "{kind} {words}")
   }
 }
+
+// A search that tried every pair of shapes would visit over a billion, and run out of steps.
+test "a difference is found quickly between types whose parts pair up in every way" {
+  size = 50_000
+  var text = "A = A0  B = B0  A{size} = int  B{size} = text"
+  for at in 0..size {
+    text.add(" A{at} = (A{at + 1}, A{at})  B{at} = (B{at}, B{at + 1})")
+  }
+
+  expect dupetypes.parse(text).difference("A", "B").map(found => found.path.size) == size
+}
