@@ -39,6 +39,14 @@ test "members are in order of their bytes, and names in order of first mention" 
     == "T0 = (T1, T2, T1, T2)\nT1 = (T3, T3)\nT2 = map<T0>\nT3 = enum \{}\n"
 }
 
+// JSON has several ways to write each of these, so a new encoder could change what users stored.
+test "a quoted name has one spelling, however it was written" {
+  expect canonical(`A = enum { "\u0022\u005C\/", "\u0008\u0009\u000A\u000C\u000D\u0000\u001F" }`)
+    == `T0 = enum { "\b\t\n\f\r\u0000\u001f", "\"\\/" }` + "\n"
+  expect canonical(`A = enum { "\u0061", "\u003C\u0026\u0027\u007F\u2028\uD83D\uDE00" }`)
+    == "T0 = enum \{ \"<&'\u{7f}\u{2028}\u{1f600}\", a }\n"
+}
+
 test "deep nesting is cut into definitions" {
   expect canonical("A = [[[[[[[[[[[int]]]]]]]]]]]") == "T0 = [[[[[[[[[T1]]]]]]]]]\nT1 = [[int]]\n"
 }
