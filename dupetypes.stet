@@ -127,8 +127,22 @@ pub fn Schema.duplicates(self) -> List<List<Text>> {
     names.size > 1 and every name in names { @has(name) }
   }
 
+  // No name is listed twice, in one group or in two.
+  claim every names in result { names.all_distinct(name => name) }
+  claim every j in 0..result.size {
+    every i in 0..j {
+      every name in result[i] { not result[j].has(name) }
+    }
+  }
+
   var groups = Map<Size, List<Text>>()
   for done, definition in @definitions {
+    invariant every _, names in groups {
+      names.all_distinct(name => name) and every name in names {
+        any earlier in @definitions[..done] { earlier.name == name }
+      }
+    }
+
     invariant every earlier in @definitions[..done] {
       groups.get(@shape_of(earlier)) is some(names) and names.has(earlier.name)
     }
@@ -204,6 +218,9 @@ pub fn Schema.merge(self) -> Merged {
     result.renames.get(definition.name) is some(new_name)
       and @is_like(definition.name, result.schema, new_name)
   }
+
+  // The table has no other names.
+  claim every name, _ in result.renames { @has(name) }
 
   // Two names are merged exactly when they have one shape.
   claim every one in @definitions {
@@ -306,6 +323,8 @@ fn Schema.kept_names(self) -> Map<Text, Text> {
       if @is_like(one.name, self, other.name) { result.get(one.name) == result.get(other.name) }
     }
   }
+
+  claim every name, _ in result { @has(name) }
 
   var keepers = Map<Size, Str>()
   for definition in @definitions {
