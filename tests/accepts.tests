@@ -1,4 +1,5 @@
 import dupetypes { Schema, UnknownType }
+import json
 import random
 import ./model
 import ./samples { random_definitions, random_value, tree }
@@ -50,6 +51,13 @@ test "each primitive, an enum and each container accept only their own kind of v
 test "recursion is followed to the end of the value" {
   expect accepts("?(int, A)", "[1,[2,[3,null]]]")
   expect not accepts("?(int, A)", "[1,[2,[3]]]")
+}
+
+test "the deepest value that JSON can be read to is checked" {
+  (innermost, expected) = each(("[]", true), ("[1]", false))
+  text = "[".repeat(9_999) + innermost + "]".repeat(9_999)
+  value = json.parse_with(text, json.Options { max_depth: 10_000 }).tree()
+  expect dupetypes.parse("A = [A]").accepts("A", value) == expected
 }
 
 test "an unknown type is refused" {
