@@ -4,16 +4,25 @@
 - **Is a distinct type's name part of its canonical text?** SPEC.md wants text that is independent
   of names, and also wants distinct types left alone. Here the name is part of the text. Otherwise
   `UserId` and `OrderId` would get one text, and anyone who keys a registry by it would merge them.
+  The price is that `with_prefix` changes the text of every type that uses a distinct one, and that
+  two services' `distinct Id = int` get one text if they're read separately, with no prefix.
 - **Which schema language?** SPEC.md names none, so the package has a small one of its own, whose
   values are JSON. It has tagged variants and nullable types, but no untagged unions.
+- **Should a nullable type that's made nullable again be merged with it?** With `B = ?int`, `?B` has
+  the shape `??int`, so it stays apart from `?int`, though they accept the same values. Collapsing
+  them would find more duplicates, and would change canonical text that users have stored.
+- **Should `difference` compare types of two schemas?** Canonical text does, but for a path both
+  have to be gathered into one. If that takes a prefix, the path may end at a renamed distinct type.
+- **Should names have a length limit, for schemas from strangers?** They have none. A merge writes
+  the kept name at every reference, so 60 KB with one very long name can merge into 400 MB.
 
 ## Rules that must always hold
 1. Merging never changes which values a type accepts.
 2. A type that I marked as distinct keeps its name, and is never merged with another definition's
    shape. Nor are two types merged if one uses it where the other doesn't.
 3. After a merge, no two definitions have the same shape, and every old name leads to one that's left.
-4. Definitions that differ only in type names, field order or unrolled recursion get identical
-   canonical text, even in different schemas. Types of different shapes never do.
+4. Definitions that differ only in type names (other than a distinct type's), field order or unrolled
+   recursion get identical canonical text, even in different schemas. Types of different shapes never do.
 5. Any two structurally different types come with a path, and they really differ where it ends.
 
 ## Other rules

@@ -80,7 +80,7 @@ src/proofs/dupetypes.stet.
   have one shape if they unroll from there into the same tree (src/sameness.stet).
 - **`accepts` follows the table above,** for every definition and JSON value (src/meaning.stet).
 - **No duplicate is missed.** Types of one shape are in one group of `duplicates`, get one name from
-  `merge`, and have no `difference`.
+  `merge`, and have no `difference`. No name is listed twice.
 
 The next ones also rest on checks that run on every call, in linear time: that no group holds two
 shapes, that a merge's new types have the old ones' shapes, and that a path ends at a difference. The
@@ -101,15 +101,19 @@ code that proposes those answers isn't proved to pass. A wrong answer would pani
 These are tested by examples, and on random schemas, mostly against slow, plain models (tests/):
 - Reading and printing text, and `with_prefix`.
 - That valid definitions are accepted, that invalid ones get the right error, and that no call panics.
+  The exception is data that's built in code and is about a million levels deep. Such a value can
+  overflow the stack in `accepts`, and so can such a definition if it's printed or given a prefix.
 - That other type names, another order of members or unrolled recursion lead to the same tree.
 - Which of a group's names a merge keeps, and the order of definitions, fields and groups.
 - The layout of canonical text, and that it reads back as the same type.
 - That a path is a shortest one, how it's printed, and the words that describe its end.
 
-The speed below isn't proved either, and test/large.stet prints its times without judging them.
+The speed below isn't proved either. Some tests are large enough to fail if finding shapes, `difference`
+or `accepts` turns quadratic. test/large.stet prints its times without judging them.
 
 ## Speed
 Finding the shapes takes O(m log m) time for m fields and other parts, by Hopcroft's algorithm.
-test/large.stet reads and merges 200,000 definitions in about 0.3 s, or in about 2 s if they have 1.2
+test/large.stet reads and merges 200,000 definitions in 0.2 to 0.7 s, or in about 3.5 s if they have 1.2
 million tangled fields. A canonical text includes every shape that its type reaches, so it's only made
-when you ask. To compare types within one schema, `duplicates` is much cheaper.
+when you ask. To compare types within one schema, `duplicates` is much cheaper. `accepts` does only
+a few lookups for each part of the value, however large the schema is.
