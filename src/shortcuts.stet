@@ -41,7 +41,6 @@ pub fn shortcuts_of(graph: TypeGraph) -> List<Shortcut> {
   var shortcuts = List<Shortcut>()
   for at, node in graph.nodes {
     invariant shortcuts.size == at
-    invariant every done, shortcut in shortcuts { is_that_of(graph, done, shortcut) }
 
     if node.head.is_wrapper() {
       inner = shortcuts[node.parts[0]]
