@@ -101,8 +101,9 @@ code that proposes those answers isn't proved to pass. A wrong answer would pani
 These are tested by examples, and on random schemas, mostly against slow, plain models (tests/):
 - Reading and printing text, and `with_prefix`.
 - That valid definitions are accepted, that invalid ones get the right error, and that no call panics.
-  The exception is data that's built in code and is about a million levels deep. Such a value can
-  overflow the stack in `accepts`, and so can such a definition if it's printed or given a prefix.
+  The exception is data that's built in code, far deeper than text or JSON can be read. At a million
+  levels, a value overflows the stack in `accepts`, and a bare `Definition` can when it's printed or
+  given a prefix.
 - That other type names, another order of members or unrolled recursion lead to the same tree.
 - Which of a group's names a merge keeps, and the order of definitions, fields and groups.
 - The layout of canonical text, and that it reads back as the same type.
