@@ -1,20 +1,13 @@
 # Notes
 
 ## Open questions
-- **Is a distinct type's name part of its canonical text?** SPEC.md wants text that is independent
-  of names, and also wants distinct types left alone. Here the name is part of the text. Otherwise
-  `UserId` and `OrderId` would get one text, and anyone who keys a registry by it would merge them.
-  The price is that `with_prefix` changes the text of every type that uses a distinct one, and that
-  two services' `distinct Id = int` get one text if they're read separately, with no prefix.
-- **Which schema language?** SPEC.md names none, so the package has a small one of its own, whose
-  values are JSON. It has tagged variants and nullable types, but no untagged unions.
-- **Should a nullable type that's made nullable again be merged with it?** With `B = ?int`, `?B` has
-  the shape `??int`, so it stays apart from `?int`, though they accept the same values. Collapsing
-  them would find more duplicates, and would change canonical text that users have stored.
-- **Should `difference` compare types of two schemas?** Canonical text does, but for a path both
-  have to be gathered into one. If that takes a prefix, the path may end at a renamed distinct type.
-- **Should names have a length limit, for schemas from strangers?** They have none. A merge writes
-  the kept name at every reference, so 60 KB with one very long name can merge into 400 MB.
+- **What if two entries have one name?** `$defs` and `definitions` may both have an `A`, or the root
+  may be given an entry's name. They can't both be named by their key, and a reference could then
+  mean either. So the call fails, and points at the second. Renaming it would save the document.
+- **Should a `$ref` to nothing fail the call if no entry that's read holds it?** It does, even in an
+  unread entry or in OpenAPI's `paths`, since the ticket makes no exception.
+- **Should OpenAPI 3.0's `exclusiveMinimum: true` be read?** JSON Schema 2020-12 wants a number there.
+  It's kept as a limit, as written, and so is `exclusiveMaximum: true`.
 
 ## Rules that must always hold
 1. Merging never changes which values a type accepts.
@@ -24,6 +17,9 @@
 4. Definitions that differ only in type names (other than a distinct type's), field order or unrolled
    recursion get identical canonical text, even in different schemas. Types of different shapes never do.
 5. Any two structurally different types come with a path, and they really differ where it ends.
+6. Two entries that accept different values in their documents are never merged.
+7. A type that's read from a document, and reaches no limit and no unread entry, accepts exactly the
+   values that its entry does. Any other accepts at least those.
 
 ## Other rules
 - Of a group, the merge keeps the first definition that isn't a bare alias such as `A = B`. It keeps
@@ -32,13 +28,32 @@
 - A type that's written inline stays inline, even if some definition has its shape.
 - Shapes are compared, and not sets of values. `?null` and `null` accept the same values, and so do
   `??int` and `?int`, but they aren't merged.
-- A distinct type's name includes its prefix, so two services' `distinct Id` stay apart.
+- A distinct type's name includes its prefix, so two services' `distinct Id` stay apart. The name is
+  part of canonical text too, so a prefix changes the text of every type that uses a distinct one.
+- `difference` compares two types of one schema. Names have no length limit.
 - Names are compared and sorted by their bytes. A type that's named like a keyword needs quotes.
 - In text, a line ends at LF, CR LF or a lone CR, and so does a comment. A byte-order mark at the
   start is skipped, though it counts in an error's offset and column.
-- In text, a quoted name that has half of a surrogate pair, such as `"\ud800"`, is refused.
+- In text, a quoted name or limit that has half of a surrogate pair, such as `"\ud800"`, is refused.
+- An open record's `*` may be written anywhere among its fields, once. It's printed last.
+- `text<>` has the shape of `text`. A limit's string is compared by what it says, whatever its escapes.
 - One definition can be nested 1000 levels deep, in text or as data. Chains of names have no limit.
-- Canonical text sorts members by name. It gives a definition to the type itself, to each distinct
-  type, and to each other shape that's mentioned twice or is more than 8 levels deep, unless that's a
-  primitive. Those without a distinct name are T0, T1 and so on, in order of first mention, skipping
-  any name that a distinct type in the text has.
+- Canonical text sorts members and limits by name. It gives a definition to the type itself, to each
+  distinct type, and to each other shape that's mentioned twice or is more than 8 levels deep, unless
+  that's a primitive with no limits. Those without a distinct name are T0, T1 and so on, in order of
+  first mention, skipping any name that a distinct type in the text has.
+
+### Reading a document
+- An enum keeps the choices that its `type` and `const` allow, each once. If only null is left it's
+  `null`, and if nothing is, `enum {}`. An enum can't have limits, so one that does is unread.
+- An open object with no properties is read as a map. A `type` that lists just one type is that type.
+- A number with an exponent, such as `1e3`, isn't an integer, just as `1.0` isn't.
+- These are unread too: `false` (but for `additionalProperties`), `anyOf` beside another keyword, a
+  keyword whose value is of the wrong kind, and a `$ref` to an anchor or to a place that isn't an entry.
+- So is what `Schema.new` would refuse: each entry in a circle such as `A = ?A`, and one that's nested
+  more than 1000 levels deep.
+- Half of a surrogate pair would be read as U+FFFD. So in a document that has one, an entry is unread if
+  a field's name, a choice, a limit or a `$ref` has either. In a description, it does no harm.
+- A `$ref` inside `const`, `enum` or an ignored keyword is data, and may point at nothing. One below an
+  `$id` may point into that part of the document.
+- An object that repeats a name is refused as not JSON, and so is text nested over 10,000 levels deep.
