@@ -63,12 +63,14 @@ ASCII letters, digits, `_` and `.`, or else is a JSON string.
 | `(A, B)` | An array of an A and a B | `[0]`, `[1]` |
 | `map<T>` | An object whose values are Ts | `{}` |
 | `{ a: A, b?: B }` | An object with `a`, perhaps `b`, and nothing else | `.a`, `.b` |
+| `{ a: A, *: T }` | An object with `a`, and any other members that are Ts | `.a`, `{}` |
 | `variant { a: A, b: B }` | An object with just one of those members | `:a`, `:b` |
 | `Name` | What that definition accepts | |
 
 Two types have one shape if they unroll into the same tree, whatever their names and the order of their
 fields, cases and choices. A distinct type accepts what its body does, but its name is part of its
 shape. So it's never merged away, and `[UserId]` is never merged with `[OrderId]`.
+`{ *: T }` has the shape of `map<T>`.
 
 ## What's proved
 The proofs start from a list of `Definition`s, so they don't cover reading or printing text. They're

@@ -8,7 +8,7 @@ part proofs/canonical
 import ./numbering { Numbered, is_copy, is_numbering, met_after }
 import ./sameness { Depth, agree_down_to, same_shape }
 import ./syntax { Case, Definition, Field, Type }
-import ./type_graph { TypeGraph }
+import ./type_graph { Label, TypeGraph }
 
 // Deeper types get a definition of their own, so that a long chain stays readable, and parses.
 const max_inline_depth = 8
@@ -102,12 +102,17 @@ fn Writer.spelled_out(edit self, at: Size, depth: Int) -> Type {
     :list => :list(parts[0])
     :map => :map(parts[0])
     :tuple(_) => :tuple(parts)
-    :record(labels) => :record(List.filled_by(labels.size, i => {
-      Field { name: labels[i].name, holds: parts[i], is_optional: labels[i].is_optional }
-    }))
+    :record(labels) => :record(fields_of(labels, parts))
+    :open_record(labels) => :open_record(fields_of(labels, parts), parts[labels.size])
     :variant(names) =>
       :variant(List.filled_by(names.size, i => Case { name: names[i], holds: parts[i] }))
   }
+}
+
+fn fields_of(labels: [Label], parts: [Type]) -> List<Field> {
+  List.filled_by(labels.size, i => {
+    Field { name: labels[i].name, holds: parts[i], is_optional: labels[i].is_optional }
+  })
 }
 
 // Naming what's mentioned twice cuts every cycle, and writes each shape only once.

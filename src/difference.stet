@@ -7,7 +7,7 @@ import ./syntax { label_text, type_name_text }
 import ./type_graph { Head, Label, TypeGraph, keeps_shape, keeps_shapes }
 import ./values { admits, image_admits_the_same }
 
-// Leads from a type to one that's inside it.
+// Leads from a type to one that's inside it. `map_value` also leads to an open record's `*`.
 pub type Step = field(Text) | case(Text) | tuple_item(Size) | list_item | map_value | non_null
 
 // `path` can be followed in both types. `left` and `right` say in words what each has at its end.
@@ -47,7 +47,7 @@ pub spec fn end_of(types: TypeGraph, start: Size, path: [Step]) -> Size? {
 // This must stay apart from `part_for`, or one slip would change both.
 pub spec fn position_named_by(step: Step, head: Head) -> Int? {
   match step {
-    :field(name) => if head is :record(labels) {
+    :field(name) => if head is :record(labels) | :open_record(labels) {
       labels.find_where(label => label.name == name)
     } else {
       none
@@ -59,7 +59,11 @@ pub spec fn position_named_by(step: Step, head: Head) -> Int? {
     }
     :tuple_item(index) => if head is :tuple(size) and index < size { index } else { none }
     :list_item => if head is :list { 0 } else { none }
-    :map_value => if head is :map { 0 } else { none }
+    :map_value => match head {
+      :map => 0
+      :open_record(labels) => labels.size
+      else => none
+    }
     :non_null => if head is :nullable { 0 } else { none }
   }
 }
@@ -195,7 +199,8 @@ fn path_to(shapes: TypeGraph, visits: [Visit], end: Size) -> List<Step> {
 
 fn step_to(head: Head, position: Size) -> Step {
   match head {
-    :record(labels) => :field(labels[position].name)
+    :open_record(labels) if position == labels.size => :map_value
+    :record(labels) | :open_record(labels) => :field(labels[position].name)
     :variant(names) => :case(names[position])
     :tuple(_) => :tuple_item(position)
     :list => :list_item
@@ -223,7 +228,9 @@ fn part_for(head: Head, step: Step) -> Size? {
   claim if head.is_sorted() { result == position_named_by(step, head) }
 
   match (head, step) {
-    (:record(_), :field(name)) | (:variant(_), :case(name)) => head.position_of(name)
+    (:record(_) | :open_record(_), :field(name)) | (:variant(_), :case(name)) =>
+      head.position_of(name)
+    (:open_record(labels), :map_value) => labels.size
     (:tuple(size), :tuple_item(index)) if index < size => index
     (:list, :list_item) | (:map, :map_value) | (:nullable, :non_null) => 0
     else => none
@@ -245,7 +252,11 @@ fn describe(head: Head, other: Head) -> Text {
       "a variant {member_in_dispute("case", ours, theirs)}"
     :variant(_) => "a variant"
     :record(ours) if other is :record(theirs) => "a record {field_in_dispute(ours, theirs)}"
+    :record(_) if other is :open_record(_) => "a closed record"
     :record(_) => "a record"
+    :open_record(ours) if other is :open_record(theirs) =>
+      "an open record {field_in_dispute(ours, theirs)}"
+    :open_record(_) => "an open record"
   }
 }
 

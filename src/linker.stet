@@ -174,6 +174,13 @@ fn Linker.add(edit self, written: read Type, definition: Str) -> Size {
       labels = sorted.map(field => Label { name: field.name, is_optional: field.is_optional })
       @start(:record(labels), sorted.map(field => field.holds), definition)
     }
+    :open_record(fields, rest) => {
+      sorted = by_name(fields, field => field.name, definition)
+      labels = sorted.map(field => Label { name: field.name, is_optional: field.is_optional })
+      var parts: List<read Type> = sorted.map(field => field.holds)
+      parts.push(rest)
+      @start(if fields.is_empty() { :map } else { :open_record(labels) }, parts, definition)
+    }
     :variant(cases) => {
       sorted = by_name(cases, case => case.name, definition)
       @start(:variant(sorted.map(case => case.name)), sorted.map(case => case.holds), definition)

@@ -28,6 +28,17 @@ pub spec fn allows(linked: Linked, written: Type, value: Tree) -> Bool {
           field.name == members.names[index] and allows(linked, field.holds, member)
         }
       }
+    :open_record(fields, rest) => value is :object(members)
+      and every field in fields { field.is_optional or members.names.has(field.name) }
+      and every index, member in members.values {
+        if any field in fields { field.name == members.names[index] } {
+          any field in fields {
+            field.name == members.names[index] and allows(linked, field.holds, member)
+          }
+        } else {
+          allows(linked, rest, member)
+        }
+      }
     :variant(cases) => value is :object(members) and members.names.size == 1 and any case in cases {
       case.name == members.names[0] and allows(linked, case.holds, members.values[0])
     }
@@ -73,7 +84,16 @@ proof fn node_admits_its_type(linked: Linked, written: Type, at: Size, value: Tr
         node_admits_its_type(linked, inner, parts[index], item)
       }
     }
-    :record(fields) => if value is :object(members) {
+    :record(fields) | :open_record(fields, _) => if value is :object(members) {
+      if written is :open_record(_, rest) {
+        last = parts[parts.size - 1]
+        prove every member in members.values {
+          admits(graph, last, member) == allows(linked, rest, member)
+        } by {
+          node_admits_its_type(linked, rest, last, member)
+        }
+      }
+
       prove every field in fields {
         every part in parts {
           every member in members.values {

@@ -46,15 +46,25 @@ fn parse_type(edit input: Scanner) -> Type {
   }
 
   if input.eat_token("\{") {
-    var fields = List<Field>()
-    while has_member(edit input, fields.size, "}") {
+    var fields = List<Field>(), rest: Type? = none
+    while has_member(edit input, fields.size + Int(rest is not none), "}") {
+      if input.eat_token("*") {
+        if rest is not none { fail input.error_at(input.offset() - 1, "* is listed twice") }
+        input.expect_token(":")
+        rest = parse_type(edit input)
+        continue
+      }
+
       name = parse_name(edit input, "a field's name")
       is_optional = input.eat_token("?")
       input.expect_token(":")
       fields.push(Field { name, holds: parse_type(edit input), is_optional })
     }
 
-    return :record(fields)
+    return match take rest {
+      some(unlisted) => :open_record(fields, unlisted)
+      none => :record(fields)
+    }
   }
 
   if input.eat_keyword("map", word_characters) {

@@ -19,6 +19,10 @@ fn rename_references(edit written: Type, renames: Map<Text, Text>) {
     :nullable(inner) | :list(inner) | :map(inner) => rename_references(edit inner, renames)
     :tuple(items) => for edit item in items { rename_references(edit item, renames) }
     :record(fields) => for edit field in fields { rename_references(edit field.holds, renames) }
+    :open_record(fields, rest) => {
+      for edit field in fields { rename_references(edit field.holds, renames) }
+      rename_references(edit rest, renames)
+    }
     :variant(cases) => for edit case in cases { rename_references(edit case.holds, renames) }
   }
 }

@@ -30,7 +30,7 @@ spec fn is_that_of(graph: TypeGraph, at: Int, shortcut: Shortcut) -> Bool {
 }
 
 pub spec fn lists_required(head: Head, positions: [Size]) -> Bool {
-  :record(labels) = head else return true
+  :record(labels) | :open_record(labels) = head else return true
   every at in positions { at < labels.size and not labels[at].is_optional }
     and every at, label in labels { label.is_optional or positions.has(at) }
 }
@@ -57,7 +57,7 @@ pub fn shortcuts_of(graph: TypeGraph) -> List<Shortcut> {
 fn required_positions(head: Head) -> List<Size> {
   claim lists_required(head, result)
 
-  :record(labels) = head else return []
+  :record(labels) | :open_record(labels) = head else return []
   var positions = List<Size>()
   for at, label in labels {
     if not label.is_optional { positions.push(at) }

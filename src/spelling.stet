@@ -60,6 +60,20 @@ pub spec fn spells(graph: TypeGraph, roots: Map<Text, Size>, written: Type, at: 
             and spells(graph, roots, field.holds, node.parts[position])
         }
       }
+    :open_record(fields, rest) if fields.is_empty() =>
+      node.head is :map and spells(graph, roots, rest, node.parts[0])
+    :open_record(fields, rest) => node.head is :open_record(labels)
+      and spells(graph, roots, rest, node.parts[labels.size])
+      and every label in labels {
+        any field in fields { field.name == label.name }
+      }
+      and every field in fields {
+        any position, label in labels {
+          label.name == field.name
+            and label.is_optional == field.is_optional
+            and spells(graph, roots, field.holds, node.parts[position])
+        }
+      }
     :variant(cases) => node.head is :variant(names)
       and every name in names {
         any case in cases { case.name == name }

@@ -12,6 +12,8 @@ pub type Type =
   | map(Type)
   | tuple(List<Type>)
   | record(List<Field>)
+  // It also has any members that it doesn't list, each of which holds the second type.
+  | open_record(List<Field>, Type)
   | variant(List<Case>)
   | enum(List<Text>)
 
@@ -35,6 +37,8 @@ pub fn Type.is_deeper_than(self, levels: Int) -> Bool {
     :nullable(inner) | :list(inner) | :map(inner) => inner.is_deeper_than(levels - 1)
     :tuple(items) => items.any(item => item.is_deeper_than(levels - 1))
     :record(fields) => fields.any(field => field.holds.is_deeper_than(levels - 1))
+    :open_record(fields, rest) =>
+      rest.is_deeper_than(levels - 1) or fields.any(field => field.holds.is_deeper_than(levels - 1))
     :variant(cases) => cases.any(case => case.holds.is_deeper_than(levels - 1))
   }
 }
@@ -56,6 +60,7 @@ pub Type is Shown {
       :map(value) => "map<{value}>"
       :tuple(items) => "({items.map(item => item.text()).join(", ")})"
       :record(fields) => braced(fields.map(field_text))
+      :open_record(fields, rest) => braced(fields.map(field_text) + ["*: {rest}"])
       :variant(cases) => "variant {braced(cases.map(case_text))}"
       :enum(choices) => "enum {braced(choices.map(choice => label_text(choice)))}"
     }

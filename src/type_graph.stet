@@ -15,6 +15,8 @@ pub type Head =
   | map
   | tuple(Size)
   | record(List<Label>)
+  // Its last part is for the members that it doesn't list. One that lists none is a map instead.
+  | open_record(List<Label>)
   | variant(List<Text>)
 
 pub fn Head.part_count(self) -> Size {
@@ -23,6 +25,7 @@ pub fn Head.part_count(self) -> Size {
     :distinct(_) | :nullable | :list | :map => 1
     :tuple(size) => size
     :record(labels) => labels.size
+    :open_record(labels) => labels.size + 1
     :variant(names) => names.size
   }
 }
@@ -30,7 +33,7 @@ pub fn Head.part_count(self) -> Size {
 // Whether the members are in order of their names, with none listed twice.
 pub spec fn Head.is_sorted(self) -> Bool {
   match self {
-    :record(labels) => every j in 0..labels.size {
+    :record(labels) | :open_record(labels) => every j in 0..labels.size {
       every i in 0..j { labels[i].name < labels[j].name }
     }
     :enum(names) | :variant(names) => every j in 0..names.size {
@@ -42,14 +45,14 @@ pub spec fn Head.is_sorted(self) -> Bool {
 
 // Returns the position among the parts of a record's field or a variant's case.
 pub fn Head.position_of(self, name: Str) -> Size? {
-  claim if @is_sorted() and self is :record(labels) {
+  claim if @is_sorted() and self is :record(labels) | :open_record(labels) {
     result == labels.find_where(label => label.name == name)
   }
 
   claim if @is_sorted() and self is :variant(names) { result == names.find_where(it => it == name) }
 
   match self {
-    :record(labels) => {
+    :record(labels) | :open_record(labels) => {
       at = labels.partition_point(label => label.name < name)
       if at < labels.size and labels[at].name == name { at } else { none }
     }

@@ -29,6 +29,12 @@ pub spec fn admits(graph: TypeGraph, at: Int, value: Tree) -> Bool {
           label.name == members.names[index] and admits(graph, node.parts[position], member)
         }
       }
+    :open_record(labels) => value is :object(members)
+      and every label in labels { label.is_optional or members.names.has(label.name) }
+      and every index, member in members.values {
+        position = labels.find_where(label => label.name == members.names[index]) else labels.size
+        admits(graph, node.parts[position], member)
+      }
     :variant(names) => value is :object(members)
       and members.names.size == 1
       and any position, name in names {
@@ -126,7 +132,7 @@ fn fits(head: Head, required: [Size], value: Tree) -> Bool {
     :tuple(size) => value is :list(items) and items.size == size
     :map => value is :object(_)
     :variant(_) => value is :object(members) and members.names.size == 1
-    :record(labels) =>
+    :record(labels) | :open_record(labels) =>
       value is :object(_) and required.all(position => value.get(labels[position].name) is not none)
     :primitive(_) | :distinct(_) | :nullable => true
   }
@@ -160,5 +166,9 @@ fn item_part(head: Head, index: Size) -> Size? {
 
 // Returns the position of the part that an object's member has to match, if there is one.
 fn member_part(head: Head, name: Str) -> Size? {
-  if head is :map { 0 } else { head.position_of(name) }
+  match head {
+    :map => 0
+    :open_record(labels) => head.position_of(name) else labels.size
+    else => head.position_of(name)
+  }
 }

@@ -37,6 +37,7 @@ type Bulk =
   | cases
   | optional_fields
   | required_fields
+  | open_fields
   | tuple_items
   | aliases
   | nullables
@@ -51,6 +52,7 @@ fn large_type(bulk: Bulk) -> (Text, Text?) {
     :cases => ("A = variant \{ {listed(",", at => "m{at}: int")} }", `{"m9999":1}`)
     :optional_fields => ("A = \{ {listed(",", at => "m{at}?: int")}, z: int }", `{"m9999":1,"z":1}`)
     :required_fields => ("A = \{ {listed(",", at => "m{at}: int")} }", none)
+    :open_fields => ("A = \{ {listed(",", at => "m{at}?: int")}, *: text }", `{"m9999":1,"z":""}`)
     :tuple_items => ("A = ({listed(",", _ => "int")})", none)
     :aliases => (chain((name, next) => "{name} = {next}"), "1")
     :nullables => (chain((name, next) => "{name} = ?{next}"), "1")

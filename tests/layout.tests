@@ -1,7 +1,7 @@
 // How a text is laid out never changes what it says. These tests write their own text, a token at a
 // time, so they don't depend on the package's printer.
 
-import dupetypes { Definition, ParseError, Type, parse_definitions }
+import dupetypes { Definition, Field, ParseError, Type, parse_definitions }
 import json
 import random { Rng }
 import ./samples { sample }
@@ -27,12 +27,14 @@ fn type_tokens(written: Type) -> List<Text> {
       enclosed(["enum", "\{"], choices.flat_map(it => enclosed([json.encode(it)], [], ",")), "}")
     :variant(cases) =>
       enclosed(["variant", "\{"], cases.flat_map(it => member(it.name, "", it.holds)), "}")
-    :record(fields) => {
-      members =
-        fields.flat_map(it => member(it.name, if it.is_optional { "?" } else { "" }, it.holds))
-      enclosed(["\{"], members, "}")
-    }
+    :record(fields) => enclosed(["\{"], field_tokens(fields), "}")
+    :open_record(fields, rest) =>
+      enclosed(["\{"], enclosed(["*", ":"], type_tokens(rest), ",") + field_tokens(fields), "}")
   }
+}
+
+fn field_tokens(fields: [Field]) -> List<Text> {
+  fields.flat_map(it => member(it.name, if it.is_optional { "?" } else { "" }, it.holds))
 }
 
 fn member(name: Str, mark: Str, holds: Type) -> List<Text> {

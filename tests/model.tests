@@ -38,6 +38,12 @@ pub fn accepts(definitions: [Definition], written: Type, value: Tree) -> Bool {
         some(member) => accepts(definitions, field.holds, member)
         none => field.is_optional
       })
+    :open_record(fields, rest) => {
+      :object(members) = value else return false
+      unlisted = members.names.filter(name => fields.all(field => field.name != name))
+      closed = fields + unlisted.map(name => Field { name, holds: rest })
+      accepts(definitions, :record(closed), value)
+    }
     :variant(cases) => value is :object(members) and members.names.size == 1 and cases.any(case => {
       value.get(case.name) is some(member) and accepts(definitions, case.holds, member)
     })
@@ -59,6 +65,10 @@ fn with_names(written: Type, table: Map<Text, Text>) -> Type {
     :map(inner) => :map(with_names(inner, table))
     :tuple(items) => :tuple(items.map(item => with_names(item, table)))
     :record(fields) => :record(fields.map(it => Field { ..it, holds: with_names(it.holds, table) }))
+    :open_record(fields, rest) => :open_record(
+      fields.map(it => Field { ..it, holds: with_names(it.holds, table) }),
+      with_names(rest, table),
+    )
     :variant(cases) => :variant(cases.map(it => Case { ..it, holds: with_names(it.holds, table) }))
   }
 }
@@ -89,6 +99,14 @@ pub fn surface(written: Type) -> Surface {
         if field.is_optional { found.facts.add("optional {field.name}") }
       }
 
+      found
+    }
+    :open_record(fields, rest) => {
+      if fields.is_empty() { return surface(:map(rest)) }
+
+      var found = surface(:record(fields))
+      found.facts.add("open")
+      found.inside["\{}"] = rest
       found
     }
   }

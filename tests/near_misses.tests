@@ -79,6 +79,11 @@ test "every field of a record counts, however many it has" {
   expect_all_apart(misses.map(fields => Type.record(fields)))
 }
 
+test "so does every field of an open record" {
+  misses = near_misses(each(sizes), [:renamed, :retyped, :made_optional, :dropped])
+  expect_all_apart(misses.map(fields => Type.open_record(fields, :primitive(:int))))
+}
+
 test "so does every case of a variant" {
   expect_all_apart(near_misses(each(sizes), [:renamed, :retyped, :dropped]).map(fields => {
     Type.variant(fields.map(field => Case { name: field.name, holds: field.holds }))

@@ -48,7 +48,11 @@ fn container(edit rng: Rng, take parts: List<Type>) -> Type {
     if is_record { fields.push(Field { name, holds }) } else { cases.push(Case { name, holds }) }
   }
 
-  if is_record { :record(fields) } else { :variant(cases) }
+  if not is_record { return :variant(cases) }
+  if rng.chance(0.5) { return :record(fields) }
+
+  last = fields.pop() else panic("a container has a part")
+  :open_record(fields, last.holds)
 }
 
 test "data is accepted exactly when its text is, and then the schema reads back" (seed: u64) {

@@ -12,7 +12,8 @@ fn bury(edit rng: Rng, edit written: Type, buried: Type) {
       at = rng.below(items.size)
       bury(edit rng, edit items[at], buried)
     }
-    :record(fields) if fields.size > 0 => {
+    :open_record(_, rest) if rng.chance(0.5) => bury(edit rng, edit rest, buried)
+    :record(fields) | :open_record(fields, _) if fields.size > 0 => {
       at = rng.below(fields.size)
       bury(edit rng, edit fields[at].holds, buried)
     }
@@ -47,9 +48,10 @@ test "a member that's listed twice is refused wherever it is" (seed: u64) {
   rng.shuffle(edit names)
 
   holds: Type = :primitive(:int)
-  faulty: Type = match rng.below(3) {
+  faulty: Type = match rng.below(4) {
     0 => :enum(names)
     1 => :variant(names.map(name => Case { name, holds }))
+    2 => :open_record(names.map(name => Field { name, holds }), holds)
     else => :record(names.map(name => Field { name, holds, is_optional: rng.chance(0.5) }))
   }
 

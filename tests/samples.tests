@@ -71,10 +71,15 @@ pub fn random_type(edit rng: Rng, depth: Int, count: Int, earlier: Int) -> Type 
     4 => :variant(labels.map(name => {
       Case { name, holds: random_type(edit rng, inner, count, count) }
     }))
-    else => :record(labels.map(name => {
-      holds = random_type(edit rng, inner, count, count)
-      Field { name, holds, is_optional: rng.chance(0.2) }
-    }))
+    else => {
+      fields = labels.map(name => {
+        holds = random_type(edit rng, inner, count, count)
+        Field { name, holds, is_optional: rng.chance(0.2) }
+      })
+
+      if rng.chance(0.7) { return :record(fields) }
+      :open_record(fields, random_type(edit rng, inner, count, count))
+    }
   }
 }
 
@@ -167,6 +172,12 @@ fn fitting_value(edit rng: Rng, definitions: [Definition], written: Type, depth:
       if rng.chance(if field.is_optional { 0.5 } else { 0.05 }) { continue }
       _ = object.put(field.name, random_value(edit rng, definitions, field.holds, depth - 1))
     }
+    :open_record(fields, rest) => {
+      object = fitting_value(edit rng, definitions, :record(fields), depth)
+      for key in 0..rng.below(3) {
+        _ = object.put("k{key}", random_value(edit rng, definitions, rest, depth - 1))
+      }
+    }
     :variant(cases) => if rng.choice(cases) is some(case) {
       _ = object.put(case.name, random_value(edit rng, definitions, case.holds, depth - 1))
     }
@@ -223,7 +234,7 @@ fn disguised(
       inner = disguised(edit rng, originals, inner, slip_odds, unrolls)
     :tuple(items) =>
       items = items.map(item => disguised(edit rng, originals, item, slip_odds, unrolls))
-    :record(fields) => {
+    :record(fields) | :open_record(fields, _) => {
       rng.shuffle(edit fields)
       for edit field in fields {
         field.holds = disguised(edit rng, originals, field.holds, slip_odds, unrolls)
@@ -238,6 +249,11 @@ fn disguised(
     }
   }
 
+  if edit result is :open_record(_, rest) {
+    rest = disguised(edit rng, originals, rest, slip_odds, unrolls)
+  }
+
+  if result is :map(inner) and rng.chance(0.3) { result = :open_record([], inner) }
   if rng.chance(2.0 * slip_odds) { slip_one_member(edit rng, edit result) }
   result
 }
@@ -247,7 +263,8 @@ fn slip_one_member(edit rng: Rng, edit written: Type) {
   label = odd_labels[rng.below(odd_labels.size)]
   match edit written {
     :enum(choices) => if choices.size > 0 and not choices.has(label) { choices[0] = label }
-    :record(fields) => if fields.size > 0 and fields.all(field => field.name != label) {
+    :record(fields) | :open_record(fields, _) => if fields.size > 0
+        and fields.all(field => field.name != label) {
       fields[0].name = label
     }
     :variant(cases) => if cases.size > 0 and cases.all(case => case.name != label) {

@@ -22,6 +22,14 @@ spec fn is_written(shapes: [Numbered], names: Map<Size, Text>, at: Size, written
           and labels[position].is_optional == field.is_optional
           and is_written(shapes, names, parts[position], field.holds)
       }
+    :open_record(fields, rest) => head is :open_record(labels)
+      and labels.size == fields.size
+      and is_written(shapes, names, parts[labels.size], rest)
+      and every position, field in fields {
+        labels[position].name == field.name
+          and labels[position].is_optional == field.is_optional
+          and is_written(shapes, names, parts[position], field.holds)
+      }
     :variant(cases) => head is :variant(labels)
       and labels.size == cases.size
       and every position, case in cases {
@@ -124,7 +132,8 @@ spec fn inner_type(written: Type, position: Int) -> Type {
   match written {
     :nullable(inner) | :list(inner) | :map(inner) => inner
     :tuple(items) if items.get(position) is some(item) => item
-    :record(fields) if fields.get(position) is some(field) => field.holds
+    :record(fields) | :open_record(fields, _) if fields.get(position) is some(field) => field.holds
+    :open_record(_, rest) => rest
     :variant(cases) if cases.get(position) is some(case) => case.holds
     else => written
   }

@@ -30,6 +30,19 @@ spec fn is_outline(written: Type, head: Head, parts: [Type]) -> Bool {
             and parts[position] == field.holds
         }
       }
+    :open_record(fields, rest) if fields.is_empty() => head is :map and parts[0] == rest
+    :open_record(fields, rest) => head is :open_record(labels)
+      and parts[labels.size] == rest
+      and every label in labels {
+        any field in fields { field.name == label.name }
+      }
+      and every field in fields {
+        any position, label in labels {
+          label.name == field.name
+            and label.is_optional == field.is_optional
+            and parts[position] == field.holds
+        }
+      }
     :variant(cases) => head is :variant(names)
       and every name in names {
         any case in cases { case.name == name }
@@ -126,7 +139,11 @@ proof fn finished_nodes_spell(linker: Linker, types: TypeGraph, at: Size, writte
         finished_nodes_spell(linker, types, parts[position], item)
       }
     }
-    :record(fields) => {
+    :record(fields) | :open_record(fields, _) => {
+      if written is :open_record(_, rest) {
+        finished_nodes_spell(linker, types, parts[parts.size - 1], rest)
+      }
+
       prove every field in fields {
         every part in parts {
           if linker.stands_for(part, field.holds) { spells(types, linker.roots, field.holds, part) }
