@@ -45,7 +45,7 @@ demo/main.stet gathers two services' schemas from files. To build it, run
 | `schema.accepts(name, value)` | Says whether a `json.Tree` is a value of the type. |
 
 Bad text fails with a `ParseError`, which has a line and a column. A `SchemaError` means a name that's
-undefined or defined twice, a member that's listed twice, a circle such as `A = ?A`, or a definition
+undefined or defined twice, a member or a limit that's listed twice, a circle such as `A = ?A`, or a definition
 that's nested more than 1000 levels deep. Asking about a name that the schema lacks fails with
 `UnknownType`.
 
@@ -65,12 +65,17 @@ ASCII letters, digits, `_` and `.`, or else is a JSON string.
 | `{ a: A, b?: B }` | An object with `a`, perhaps `b`, and nothing else | `.a`, `.b` |
 | `{ a: A, *: T }` | An object with `a`, and any other members that are Ts | `.a`, `{}` |
 | `variant { a: A, b: B }` | An object with just one of those members | `:a`, `:b` |
+| `text<format: "uuid">`, `[T]<minItems: 1>` | What it accepts without its limits | `[]`, for a list |
 | `Name` | What that definition accepts | |
 
 Two types have one shape if they unroll into the same tree, whatever their names and the order of their
 fields, cases and choices. A distinct type accepts what its body does, but its name is part of its
 shape. So it's never merged away, and `[UserId]` is never merged with `[OrderId]`.
 `{ *: T }` has the shape of `map<T>`.
+
+Limits may follow `text`, `int`, `number` or a list. Each has a name, listed once, and a JSON string,
+number or boolean. They're part of a type's shape, in any order, and numbers are compared as written, so
+`1` isn't `1.0`. **Checking a value ignores limits:** `text<maxLength: 1>` accepts `"abc"`.
 
 ## What's proved
 The proofs start from a list of `Definition`s, so they don't cover reading or printing text. They're

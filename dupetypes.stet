@@ -27,6 +27,9 @@ pub type Type = syntax.Type
 pub type Primitive = syntax.Primitive
 pub type Field = syntax.Field
 pub type Case = syntax.Case
+pub type Limitable = syntax.Limitable
+pub type Limit = syntax.Limit
+pub type LimitValue = syntax.LimitValue
 pub type ParseError = scan.ParseError
 pub type SchemaError = linker.SchemaError
 pub type Mention = linker.Mention
@@ -91,7 +94,7 @@ pub fn Schema.has(self, name: Str) -> Bool {
   @linked.roots.has(name)
 }
 
-// Whether a JSON value is one of a type's values.
+// Whether a JSON value is one of a type's values. It ignores limits.
 pub fn Schema.accepts(self, name: Str, value: json.Tree) -> Bool fails UnknownType {
   claim succeeds == @has(name)
   claim if succeeds { result == @admits(name, value) }

@@ -7,7 +7,7 @@ part proofs/canonical
 
 import ./numbering { Numbered, is_copy, is_numbering, met_after }
 import ./sameness { Depth, agree_down_to, same_shape }
-import ./syntax { Case, Definition, Field, Type }
+import ./syntax { Case, Definition, Field, Limitable, Type }
 import ./type_graph { Label, TypeGraph }
 
 // Deeper types get a definition of their own, so that a long chain stays readable, and parses.
@@ -95,11 +95,14 @@ fn Writer.spelled_out(edit self, at: Size, depth: Int) -> Type {
   }
 
   match node.head {
-    :primitive(primitive) => :primitive(primitive)
+    :primitive(primitive, []) => :primitive(primitive)
+    :primitive(primitive, limits) =>
+      :limited(Limitable.of(primitive) else panic("{primitive.name} has limits"), limits)
     :enum(choices) => :enum(choices)
     :distinct(_) => parts[0]
     :nullable => :nullable(parts[0])
-    :list => :list(parts[0])
+    :list([]) => :list(parts[0])
+    :list(limits) => :limited_list(parts[0], limits)
     :map => :map(parts[0])
     :tuple(_) => :tuple(parts)
     :record(labels) => :record(fields_of(labels, parts))
@@ -118,7 +121,7 @@ fn fields_of(labels: [Label], parts: [Type]) -> List<Field> {
 // Naming what's mentioned twice cuts every cycle, and writes each shape only once.
 fn Writer.needs_name(self, at: Size, depth: Int) -> Bool {
   head = @shapes[at].head
-  if head is :primitive(_) { return false }
+  if head is :primitive(_, []) { return false }
   head is :distinct(_) or @mentions[at] > 1 or depth > max_inline_depth
 }
 

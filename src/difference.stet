@@ -3,7 +3,7 @@
 import graph { UnionFind }
 import json { Tree }
 import ./refinement { Shapes }
-import ./syntax { label_text, type_name_text }
+import ./syntax { Limit, label_text, type_name_text }
 import ./type_graph { Head, Label, TypeGraph, keeps_shape, keeps_shapes }
 import ./values { admits, image_admits_the_same }
 
@@ -58,7 +58,7 @@ pub spec fn position_named_by(step: Step, head: Head) -> Int? {
       none
     }
     :tuple_item(index) => if head is :tuple(size) and index < size { index } else { none }
-    :list_item => if head is :list { 0 } else { none }
+    :list_item => if head is :list(_) { 0 } else { none }
     :map_value => match head {
       :map => 0
       :open_record(labels) => labels.size
@@ -203,11 +203,11 @@ fn step_to(head: Head, position: Size) -> Step {
     :record(labels) | :open_record(labels) => :field(labels[position].name)
     :variant(names) => :case(names[position])
     :tuple(_) => :tuple_item(position)
-    :list => :list_item
+    :list(_) => :list_item
     :map => :map_value
     :nullable => :non_null
     :distinct(_) => panic("two shapes have one distinct name")
-    :primitive(_) | :enum(_) => panic("a leaf has no parts")
+    :primitive(_, _) | :enum(_) => panic("a leaf has no parts")
   }
 }
 
@@ -232,7 +232,7 @@ fn part_for(head: Head, step: Step) -> Size? {
       head.position_of(name)
     (:open_record(labels), :map_value) => labels.size
     (:tuple(size), :tuple_item(index)) if index < size => index
-    (:list, :list_item) | (:map, :map_value) | (:nullable, :non_null) => 0
+    (:list(_), :list_item) | (:map, :map_value) | (:nullable, :non_null) => 0
     else => none
   }
 }
@@ -240,10 +240,13 @@ fn part_for(head: Head, step: Step) -> Size? {
 // Describes a head, in enough detail to tell it from the other one.
 fn describe(head: Head, other: Head) -> Text {
   match head {
-    :primitive(primitive) => primitive.name
+    :primitive(primitive, ours) if other is :primitive(kind, theirs) and kind == primitive =>
+      "{primitive.name} {limit_in_dispute(ours, theirs)}"
+    :primitive(primitive, _) => primitive.name
     :distinct(name) => "the distinct type {type_name_text(name)}"
     :nullable => "a nullable type"
-    :list => "a list"
+    :list(ours) if other is :list(theirs) => "a list {limit_in_dispute(ours, theirs)}"
+    :list(_) => "a list"
     :map => "a map"
     :tuple(size) => "a tuple of {size.with_noun("item", "items")}"
     :enum(ours) if other is :enum(theirs) => "an enum {member_in_dispute("choice", ours, theirs)}"
@@ -267,6 +270,14 @@ fn field_in_dispute(ours: [Label], theirs: [Label]) -> Text {
 
   label = ours[common_prefix_size(ours, theirs)]
   "whose field {label_text(label.name)} is {if label.is_optional { "optional" } else { "required" }}"
+}
+
+fn limit_in_dispute(ours: [Limit], theirs: [Limit]) -> Text {
+  our_names = ours.map(limit => limit.name)
+  their_names = theirs.map(limit => limit.name)
+  if our_names != their_names { return member_in_dispute("limit", our_names, their_names) }
+
+  "with the limit {ours[common_prefix_size(ours, theirs)]}"
 }
 
 // Names the first member that's in only one of two sorted lists.

@@ -4,7 +4,7 @@ part proofs/linker
 
 import graph
 import ./spelling { spells, spells_all, spells_definition }
-import ./syntax { Definition, Type, label_text, max_nesting, type_name_text }
+import ./syntax { Definition, Limit, Type, label_text, max_nesting, type_name_text }
 import ./type_graph { Head, Label, Node, TypeGraph }
 
 pub type SchemaError =
@@ -157,7 +157,9 @@ fn Linker.add(edit self, written: read Type, definition: Str) -> Size {
 
   match written {
     :named(name) => @roots.get(name) else fail SchemaError.undefined(Mention { name, definition })
-    :primitive(primitive) => @push(:primitive(primitive), [], proof_only([]))
+    :primitive(primitive) => @push(:primitive(primitive, []), [], proof_only([]))
+    :limited(primitive, limits) =>
+      @push(:primitive(primitive, sorted_limits(limits, definition)), [], proof_only([]))
     :enum(choices) => {
       sorted = by_name(choices, choice => choice, definition)
       @push(:enum(sorted.map(choice => choice)), [], proof_only([]))
@@ -166,7 +168,9 @@ fn Linker.add(edit self, written: read Type, definition: Str) -> Size {
       part = @add(inner, definition)
       @push(:nullable, [part], proof_only([inner]))
     }
-    :list(item) => @start(:list, [item], definition)
+    :list(item) => @start(:list([]), [item], definition)
+    :limited_list(item, limits) =>
+      @start(:list(sorted_limits(limits, definition)), [item], definition)
     :map(value) => @start(:map, [value], definition)
     :tuple(items) => @start(:tuple(items.size), items.map(item => item), definition)
     :record(fields) => {
@@ -227,7 +231,11 @@ fn Linker.push(
   @nodes.size - 1
 }
 
-// Sorts the members of a record, a variant or an enum, and refuses two with one name.
+fn sorted_limits(limits: [Limit], definition: Str) -> List<Limit> {
+  by_name(limits, limit => limit.name, definition).map(limit => limit)
+}
+
+// Sorts limits, or the members of a record, a variant or an enum, and refuses two with one name.
 fn by_name<T: Equal>(members: [T], name_of: fn(T) -> Str, definition: Str) -> List<read T> {
   claim if succeeds { result.size == members.size }
   claim if succeeds {

@@ -13,9 +13,11 @@ pub spec fn allows(linked: Linked, written: Type, value: Tree) -> Bool {
   match written {
     :named(name) => linked.roots.get(name) is some(root) and admits(linked.graph, root, value)
     :primitive(primitive) => primitive_admits(primitive, value)
+    :limited(primitive, _) => primitive_admits(primitive, value)
     :enum(choices) => value is :text(text) and choices.has(text)
     :nullable(inner) => value is :null or allows(linked, inner, value)
-    :list(inner) => value is :list(items) and every item in items { allows(linked, inner, item) }
+    :list(inner) | :limited_list(inner, _) => value is :list(items)
+      and every item in items { allows(linked, inner, item) }
     :map(inner) => value is :object(members)
       and every member in members.values { allows(linked, inner, member) }
     :tuple(types) => value is :list(items)
@@ -68,9 +70,9 @@ proof fn node_admits_its_type(linked: Linked, written: Type, at: Size, value: Tr
   Linked { graph, roots } = linked
   parts = graph.nodes[at].parts
   match written {
-    :named(_) | :primitive(_) | :enum(_) => {}
+    :named(_) | :primitive(_) | :limited(_, _) | :enum(_) => {}
     :nullable(inner) => node_admits_its_type(linked, inner, parts[0], value)
-    :list(inner) | :map(inner) => {
+    :list(inner) | :limited_list(inner, _) | :map(inner) => {
       prove every item: Tree { admits(graph, parts[0], item) == allows(linked, inner, item) } by {
         node_admits_its_type(linked, inner, parts[0], item)
       }

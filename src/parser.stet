@@ -3,10 +3,12 @@
 import json
 import scan { ParseError, Scanner }
 import ./syntax {
-  Case, Definition, Field, Primitive, Type, is_keyword, max_nesting, word_characters,
+  Case, Definition, Field, Limit, LimitValue, Limitable, Primitive, Type, is_keyword, max_nesting,
+  word_characters,
 }
 
 const byte_order_mark = "\u{feff}"
+const number_characters = ascii_set("+-.0123456789Ee")
 const quote_or_backslash = ascii_set("\"\\")
 
 pub fn parse_definitions(text: Str) -> List<Definition> fails ParseError {
@@ -36,7 +38,11 @@ fn parse_type(edit input: Scanner) -> Type {
   if input.eat_token("[") {
     item = parse_type(edit input)
     input.expect_token("]")
-    return :list(item)
+    return if input.eat_token("<") {
+      :limited_list(item, parse_limits(edit input))
+    } else {
+      :list(item)
+    }
   }
 
   if input.eat_token("(") {
@@ -101,10 +107,38 @@ fn parse_leaf(edit input: Scanner) -> Type {
   }
 
   for primitive in Primitive.all {
-    if input.eat_keyword(primitive.name, word_characters) { return :primitive(primitive) }
+    if not input.eat_keyword(primitive.name, word_characters) { continue }
+    if Limitable.of(primitive) is some(limitable) and input.eat_token("<") {
+      return :limited(limitable, parse_limits(edit input))
+    }
+
+    return :primitive(primitive)
   }
 
   :named(parse_type_name(edit input, "a type"))
+}
+
+// Reads what follows a `<`.
+fn parse_limits(edit input: Scanner) -> List<Limit> {
+  var limits = List<Limit>()
+  while has_member(edit input, limits.size, ">") {
+    name = parse_name(edit input, "a limit's name")
+    input.expect_token(":")
+    limits.push(Limit { name, value: parse_limit_value(edit input) })
+  }
+
+  limits
+}
+
+fn parse_limit_value(edit input: Scanner) -> LimitValue {
+  if input.skip_to_token() == '"' { return :text(parse_quoted(edit input, "a limit")) }
+  if input.eat_keyword("true", word_characters) { return :bool(true) }
+  if input.eat_keyword("false", word_characters) { return :bool(false) }
+
+  start = input.offset()
+  number = json.Number.of(input.eat_word(number_characters))
+    else fail input.error_at(start, "expected a JSON string, number or boolean")
+  :number(number)
 }
 
 // Consumes the comma before a list's next member, or else the end of the list.
@@ -127,13 +161,13 @@ fn parse_type_name(edit input: Scanner, wanted: Str) -> Text {
 }
 
 fn parse_name(edit input: Scanner, wanted: Str) -> Text {
-  if input.skip_to_token() == '"' { return parse_quoted(edit input) }
+  if input.skip_to_token() == '"' { return parse_quoted(edit input, "a name") }
   word = input.eat_word(word_characters)
   if word.is_empty() { fail input.error("expected {wanted}") }
   word
 }
 
-fn parse_quoted(edit input: Scanner) -> Text {
+fn parse_quoted(edit input: Scanner, what: Str) -> Text {
   start = input.offset()
   input.expect_token("\"")
   _ = input.eat_until_one_of(quote_or_backslash)
@@ -147,9 +181,9 @@ fn parse_quoted(edit input: Scanner) -> Text {
   // Every such half would be read as U+FFFD, so that two different names would become one.
   written = input.text_since(start)
   if json.has_lone_surrogate(written) {
-    fail input.error_at(start, "a name can't have half of a surrogate pair")
+    fail input.error_at(start, "{what} can't have half of a surrogate pair")
   }
 
   json.try_decode<Text>(written)
-    else fail input.error_at(start, "a name in quotes has to be a valid JSON string")
+    else fail input.error_at(start, "{what} in quotes has to be a valid JSON string")
 }

@@ -73,6 +73,10 @@ const tokens: List<Text> = [
   "\{",
   "}",
   "map<",
+  "<",
+  "*",
+  "-1.5",
+  "true",
   ">",
   "variant",
   "enum",

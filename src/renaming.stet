@@ -14,9 +14,10 @@ fn rename_references(edit written: Type, renames: Map<Text, Text>) {
 
   match edit written {
     :named(name) => rename(edit name, renames)
-    :primitive(_) | :enum(_) => {}
+    :primitive(_) | :enum(_) | :limited(_, _) => {}
     // allow(deep-input): it's only as deep as the one definition that it walks.
-    :nullable(inner) | :list(inner) | :map(inner) => rename_references(edit inner, renames)
+    :nullable(inner) | :list(inner) | :limited_list(inner, _) | :map(inner) =>
+      rename_references(edit inner, renames)
     :tuple(items) => for edit item in items { rename_references(edit item, renames) }
     :record(fields) => for edit field in fields { rename_references(edit field.holds, renames) }
     :open_record(fields, rest) => {

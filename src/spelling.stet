@@ -1,6 +1,6 @@
 // What it means for a graph to say just what some definitions do. Only claims use this.
 
-import ./syntax { Definition, Type }
+import ./syntax { Definition, Limit, Type }
 import ./type_graph { TypeGraph }
 
 // Whether each name has one definition and one root, and the root is the type that was written.
@@ -39,12 +39,17 @@ pub spec fn spells(graph: TypeGraph, roots: Map<Text, Size>, written: Type, at: 
   node = graph.nodes.get(at) else return false
   match written {
     :named(name) => roots.get(name) == at
-    :primitive(primitive) => node.head == :primitive(primitive)
+    :primitive(primitive) => node.head == :primitive(primitive, [])
+    :limited(primitive, limits) =>
+      node.head is :primitive(kind, kept) and kind == primitive and are_same_limits(limits, kept)
     :enum(choices) => node.head is :enum(names)
       and every choice in choices { names.has(choice) }
       and every name in names { choices.has(name) }
     :nullable(inner) => node.head is :nullable and spells(graph, roots, inner, node.parts[0])
-    :list(inner) => node.head is :list and spells(graph, roots, inner, node.parts[0])
+    :list(inner) => node.head == :list([]) and spells(graph, roots, inner, node.parts[0])
+    :limited_list(inner, limits) => node.head is :list(kept)
+      and are_same_limits(limits, kept)
+      and spells(graph, roots, inner, node.parts[0])
     :map(inner) => node.head is :map and spells(graph, roots, inner, node.parts[0])
     :tuple(items) => node.head is :tuple(size)
       and size == items.size
@@ -84,4 +89,8 @@ pub spec fn spells(graph: TypeGraph, roots: Map<Text, Size>, written: Type, at: 
         }
       }
   }
+}
+
+pub spec fn are_same_limits(written: [Limit], kept: [Limit]) -> Bool {
+  every limit in written { kept.has(limit) } and every limit in kept { written.has(limit) }
 }

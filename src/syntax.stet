@@ -16,6 +16,16 @@ pub type Type =
   | open_record(List<Field>, Type)
   | variant(List<Case>)
   | enum(List<Text>)
+  | limited(Limitable, List<Limit>)
+  | limited_list(Type, List<Limit>)
+
+pub type Limitable = Primitive where it is :int | :number | :text
+
+// A limit is part of a type's shape, but no value is checked against it.
+pub data Limit { name: Text, value: LimitValue }
+
+// A number is kept as it was written, so 1 isn't 1.0.
+pub type LimitValue = text(Text) | number(json.Number) | bool(Bool)
 
 pub data Field { name: Text, holds: Type, is_optional: Bool = false }
 pub data Case { name: Text, holds: Type }
@@ -32,9 +42,10 @@ pub fn Type.is_deeper_than(self, levels: Int) -> Bool {
   if levels <= 0 { return true }
 
   match self {
-    :primitive(_) | :named(_) | :enum(_) => false
+    :primitive(_) | :named(_) | :enum(_) | :limited(_, _) => false
     // allow(deep-input): it goes no deeper than `levels`.
-    :nullable(inner) | :list(inner) | :map(inner) => inner.is_deeper_than(levels - 1)
+    :nullable(inner) | :list(inner) | :limited_list(inner, _) | :map(inner) =>
+      inner.is_deeper_than(levels - 1)
     :tuple(items) => items.any(item => item.is_deeper_than(levels - 1))
     :record(fields) => fields.any(field => field.holds.is_deeper_than(levels - 1))
     :open_record(fields, rest) =>
@@ -63,7 +74,21 @@ pub Type is Shown {
       :open_record(fields, rest) => braced(fields.map(field_text) + ["*: {rest}"])
       :variant(cases) => "variant {braced(cases.map(case_text))}"
       :enum(choices) => "enum {braced(choices.map(choice => label_text(choice)))}"
+      :limited(primitive, limits) => "{primitive.name}{limits_text(limits)}"
+      :limited_list(item, limits) => "[{item}]{limits_text(limits)}"
     }
+  }
+}
+
+pub Limit is Shown {
+  fn text(self) -> Text {
+    value: Text = match @value {
+      :text(text) => quoted(text)
+      :number(number) => number.source
+      :bool(is_true) => "{is_true}"
+    }
+
+    "{label_text(@name)}: {value}"
   }
 }
 
@@ -97,6 +122,8 @@ fn field_text(field: Field) -> Text {
 }
 
 fn case_text(case: Case) -> Text { "{label_text(case.name)}: {case.holds}" }
+
+fn limits_text(limits: [Limit]) -> Text { "<{limits.map(limit => limit.text()).join(", ")}>" }
 
 fn braced(members: [Text]) -> Text {
   if members.is_empty() { "\{}" } else { "\{ {members.join(", ")} }" }

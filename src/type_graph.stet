@@ -1,17 +1,17 @@
 // Types as a graph, in which names have become edges and the order of fields is gone.
 
-import ./syntax { Primitive }
+import ./syntax { Limit, Primitive }
 
 pub data Label { name: Text, is_optional: Bool }
 
 // All that a type says apart from the types inside it. Each list is sorted by name, so two types
 // have the same shape if they have equal heads, and their parts have the same shapes in turn.
 pub type Head =
-  | primitive(Primitive)
+  | primitive(Primitive, List<Limit>)
   | enum(List<Text>)
   | distinct(Text)
   | nullable
-  | list
+  | list(List<Limit>)
   | map
   | tuple(Size)
   | record(List<Label>)
@@ -21,8 +21,8 @@ pub type Head =
 
 pub fn Head.part_count(self) -> Size {
   match self {
-    :primitive(_) | :enum(_) => 0
-    :distinct(_) | :nullable | :list | :map => 1
+    :primitive(_, _) | :enum(_) => 0
+    :distinct(_) | :nullable | :list(_) | :map => 1
     :tuple(size) => size
     :record(labels) => labels.size
     :open_record(labels) => labels.size + 1
@@ -30,7 +30,7 @@ pub fn Head.part_count(self) -> Size {
   }
 }
 
-// Whether the members are in order of their names, with none listed twice.
+// Whether the members or limits are in order of their names, with none listed twice.
 pub spec fn Head.is_sorted(self) -> Bool {
   match self {
     :record(labels) | :open_record(labels) => every j in 0..labels.size {
@@ -38,6 +38,9 @@ pub spec fn Head.is_sorted(self) -> Bool {
     }
     :enum(names) | :variant(names) => every j in 0..names.size {
       every i in 0..j { names[i] < names[j] }
+    }
+    :primitive(_, limits) | :list(limits) => every j in 0..limits.size {
+      every i in 0..j { limits[i].name < limits[j].name }
     }
     else => true
   }

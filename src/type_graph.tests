@@ -2,9 +2,9 @@
 fn list_of(item: Size) -> TypeGraph {
   TypeGraph {
     nodes: [
-      Node { head: :primitive(:int), parts: [] },
-      Node { head: :primitive(:text), parts: [] },
-      Node { head: :list, parts: [item] },
+      Node { head: :primitive(:int, []), parts: [] },
+      Node { head: :primitive(:text, []), parts: [] },
+      Node { head: :list([]), parts: [item] },
     ],
   }
 }

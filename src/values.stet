@@ -12,11 +12,11 @@ pub spec fn admits(graph: TypeGraph, at: Int, value: Tree) -> Bool {
 
   node = graph.nodes.get(at) else return false
   match node.head {
-    :primitive(primitive) => primitive_admits(primitive, value)
+    :primitive(primitive, _) => primitive_admits(primitive, value)
     :enum(choices) => value is :text(text) and choices.has(text)
     :distinct(_) => admits(graph, node.parts[0], value)
     :nullable => value is :null or admits(graph, node.parts[0], value)
-    :list => value is :list(items) and every item in items { admits(graph, node.parts[0], item) }
+    :list(_) => value is :list(items) and every item in items { admits(graph, node.parts[0], item) }
     :map => value is :object(members)
       and every member in members.values { admits(graph, node.parts[0], member) }
     :tuple(size) => value is :list(items)
@@ -97,7 +97,7 @@ pub fn accepts(graph: TypeGraph, known: [Shortcut], start: Size, value: Tree) ->
 
   at = known[start].core
   node = graph.nodes[at]
-  if node.head is :primitive(primitive) { return is_primitive(primitive, value) }
+  if node.head is :primitive(primitive, _) { return is_primitive(primitive, value) }
   if not fits(node.head, known[at].required, value) { return false }
 
   match value {
@@ -128,13 +128,13 @@ pub fn accepts(graph: TypeGraph, known: [Shortcut], start: Size, value: Tree) ->
 fn fits(head: Head, required: [Size], value: Tree) -> Bool {
   match head {
     :enum(choices) => value is :text(text) and has_choice(choices, text)
-    :list => value is :list(_)
+    :list(_) => value is :list(_)
     :tuple(size) => value is :list(items) and items.size == size
     :map => value is :object(_)
     :variant(_) => value is :object(members) and members.names.size == 1
     :record(labels) | :open_record(labels) =>
       value is :object(_) and required.all(position => value.get(labels[position].name) is not none)
-    :primitive(_) | :distinct(_) | :nullable => true
+    :primitive(_, _) | :distinct(_) | :nullable => true
   }
 }
 
@@ -158,7 +158,7 @@ fn is_primitive(primitive: Primitive, value: Tree) -> Bool {
 // Returns the position of the part that an array's item has to match, if there is one.
 fn item_part(head: Head, index: Size) -> Size? {
   match head {
-    :list => 0
+    :list(_) => 0
     :tuple(size) if index < size => index
     else => none
   }

@@ -1,9 +1,10 @@
 // How a text is laid out never changes what it says. These tests write their own text, a token at a
 // time, so they don't depend on the package's printer.
 
-import dupetypes { Definition, Field, ParseError, Type, parse_definitions }
+import dupetypes { Definition, Field, Limit, ParseError, Type, parse_definitions }
 import json
 import random { Rng }
+import ./model
 import ./samples { sample }
 
 const file_starts: List<Text> = ["", "\u{feff}"]
@@ -21,6 +22,8 @@ fn type_tokens(written: Type) -> List<Text> {
     :named(name) => [json.encode(name)]
     :nullable(inner) => enclosed(["?"], type_tokens(inner), "")
     :list(inner) => enclosed(["["], type_tokens(inner), "]")
+    :limited(primitive, limits) => type_tokens(:primitive(primitive)) + limit_tokens(limits)
+    :limited_list(inner, limits) => type_tokens(:list(inner)) + limit_tokens(limits)
     :map(inner) => enclosed(["map", "<"], type_tokens(inner), ">")
     :tuple(items) => enclosed(["("], items.flat_map(item => type_tokens(item) + [","]), ")")
     :enum(choices) =>
@@ -35,6 +38,11 @@ fn type_tokens(written: Type) -> List<Text> {
 
 fn field_tokens(fields: [Field]) -> List<Text> {
   fields.flat_map(it => member(it.name, if it.is_optional { "?" } else { "" }, it.holds))
+}
+
+fn limit_tokens(limits: [Limit]) -> List<Text> {
+  members = limits.flat_map(it => enclosed([json.encode(it.name), ":"], [model.json_of(it)], ","))
+  enclosed(["<"], members, ">")
 }
 
 fn member(name: Str, mark: Str, holds: Type) -> List<Text> {

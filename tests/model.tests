@@ -1,7 +1,7 @@
 // Slow, plain versions of the package's rules. They work on definitions as they're written, and
 // call none of the package's code.
 
-import dupetypes { Case, Definition, Field, Type }
+import dupetypes { Case, Definition, Field, Limit, Type }
 import json { Tree }
 
 pub fn definition_of(definitions: [Definition], name: Str) -> Definition {
@@ -17,6 +17,8 @@ pub fn accepts(definitions: [Definition], written: Type, value: Tree) -> Bool {
       value is :number(number) and not number.source.bytes.any(c => c is '.' | 'e' | 'E')
     :primitive(:number) => value is :number(_)
     :primitive(:text) => value is :text(_)
+    :limited(primitive, _) => accepts(definitions, :primitive(primitive), value)
+    :limited_list(inner, _) => accepts(definitions, :list(inner), value)
     :named(name) => accepts(definitions, definition_of(definitions, name).body, value)
     :nullable(inner) => value is :null or accepts(definitions, inner, value)
     :enum(choices) => choices.any(choice => value == :text(choice))
@@ -59,7 +61,8 @@ pub fn renamed(definition: Definition, table: Map<Text, Text>) -> Definition {
 fn with_names(written: Type, table: Map<Text, Text>) -> Type {
   match written {
     :named(name) => :named(table.get(name) else name)
-    :primitive(_) | :enum(_) => written
+    :primitive(_) | :limited(_, _) | :enum(_) => written
+    :limited_list(inner, limits) => :limited_list(with_names(inner, table), limits)
     :nullable(inner) => :nullable(with_names(inner, table))
     :list(inner) => :list(with_names(inner, table))
     :map(inner) => :map(with_names(inner, table))
@@ -87,6 +90,8 @@ pub fn surface(written: Type) -> Surface {
   match written {
     :named(name) => of_kind("distinct {name}", [])
     :primitive(primitive) => of_kind(primitive.name, [])
+    :limited(primitive, limits) => with_limits(surface(:primitive(primitive)), limits)
+    :limited_list(inner, limits) => with_limits(surface(:list(inner)), limits)
     :nullable(inner) => of_kind("nullable", [("!", inner)])
     :list(inner) => of_kind("list", [("[]", inner)])
     :map(inner) => of_kind("map", [("\{}", inner)])
@@ -109,6 +114,22 @@ pub fn surface(written: Type) -> Surface {
       found.inside["\{}"] = rest
       found
     }
+  }
+}
+
+fn with_limits(take found: Surface, limits: [Limit]) -> Surface {
+  for limit in limits {
+    found.facts.add("limit {json.encode(limit.name)} {json_of(limit)}")
+  }
+
+  found
+}
+
+pub fn json_of(limit: Limit) -> Text {
+  match limit.value {
+    :text(text) => json.encode(text)
+    :number(number) => number.source
+    :bool(is_true) => json.encode(is_true)
   }
 }
 

@@ -1,7 +1,7 @@
 // Types that differ in just one small way, which random schemas seldom put side by side.
 
-import dupetypes { Case, Definition, Field, Schema, Type }
-import ./samples { odd_labels }
+import dupetypes { Case, Definition, Field, Limit, Schema, Type }
+import ./samples { limit_value, odd_labels, odd_limit_values }
 
 // Defines each type twice, and expects every call to pair it with its twin and with nothing else.
 fn expect_all_apart(types: [Type], take others: List<Definition> = []) {
@@ -41,6 +41,18 @@ test "every byte of a distinct type's name counts" {
     odd_labels.map(name => Type.list(:named(name))),
     odd_labels.map(name => Definition { name, body: :primitive(:int), is_distinct: true }),
   )
+}
+
+test "a limit's name counts, and so do its value and what it limits" {
+  limits = odd_labels.map(name => Limit { name, value: :bool(true) })
+    + odd_limit_values.map(text => Limit { name: "max", value: limit_value(text) })
+  var types: List<Type> = [:primitive(:int), :list(:primitive(:int))]
+  for limit in limits {
+    types.extend([:limited(:int, [limit]), :limited(:number, [limit]), :limited(:text, [limit])])
+    types.push(:limited_list(:primitive(:int), [limit]))
+  }
+
+  expect_all_apart(types)
 }
 
 type Slip = no_slip | renamed | retyped | made_optional | dropped

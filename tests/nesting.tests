@@ -1,6 +1,6 @@
 // Definitions that are built as data have the same limit on nesting as those that are read.
 
-import dupetypes { Case, Definition, Field, ParseError, Schema, SchemaError, Type }
+import dupetypes { Case, Definition, Field, Limit, ParseError, Schema, SchemaError, Type }
 import random { Rng }
 
 fn nullables(count: Int) -> List<Definition> {
@@ -20,12 +20,21 @@ test "a definition that would overflow the stack is refused" {
 
 // Returns a type that has exactly this many levels, of any kinds. Its deepest part may be anywhere.
 fn nested(edit rng: Rng, levels: Int) -> Type {
-  leaves: List<Type> = [:primitive(:int), :named("B"), :enum(["a"]), :tuple([]), :record([])]
+  limits: List<Limit> = [Limit { name: "a", value: :bool(true) }]
+  leaves: List<Type> = [
+    :primitive(:int),
+    :limited(:int, limits),
+    :named("B"),
+    :enum(["a"]),
+    :tuple([]),
+    :record([]),
+  ]
   var written = copy leaves[rng.below(leaves.size)]
   for _ in 1..levels {
     var parts = List<Type>.filled(rng.below(3), :primitive(:text))
     written = match rng.below(6) {
       0 => :nullable(written)
+      1 if rng.chance(0.3) => :limited_list(written, limits)
       1 => :list(written)
       2 => :map(written)
       else => {

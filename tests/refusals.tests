@@ -1,13 +1,14 @@
 // The other tests show that valid schemas are accepted. These spoil one, in one place.
 
-import dupetypes { Case, Definition, Field, Mention, Schema, Type }
+import dupetypes { Case, Definition, Field, Limit, Mention, Schema, Type }
 import random { Rng }
 import ./samples { odd_labels, sample }
 
 // Puts a type somewhere inside another, in place of what was there.
 fn bury(edit rng: Rng, edit written: Type, buried: Type) {
   match edit written {
-    :nullable(inner) | :list(inner) | :map(inner) => bury(edit rng, edit inner, buried)
+    :nullable(inner) | :list(inner) | :limited_list(inner, _) | :map(inner) =>
+      bury(edit rng, edit inner, buried)
     :tuple(items) if items.size > 0 => {
       at = rng.below(items.size)
       bury(edit rng, edit items[at], buried)
@@ -48,10 +49,12 @@ test "a member that's listed twice is refused wherever it is" (seed: u64) {
   rng.shuffle(edit names)
 
   holds: Type = :primitive(:int)
-  faulty: Type = match rng.below(4) {
+  faulty: Type = match rng.below(6) {
     0 => :enum(names)
     1 => :variant(names.map(name => Case { name, holds }))
     2 => :open_record(names.map(name => Field { name, holds }), holds)
+    3 => :limited(:text, names.map(name => Limit { name, value: :bool(rng.chance(0.5)) }))
+    4 => :limited_list(holds, names.map(name => Limit { name, value: :bool(true) }))
     else => :record(names.map(name => Field { name, holds, is_optional: rng.chance(0.5) }))
   }
 

@@ -1,6 +1,6 @@
 // Random schemas and values. Most draw on few names and kinds, so that types are often alike.
 
-import dupetypes { Case, Definition, Field, Primitive, Type }
+import dupetypes { Case, Definition, Field, Limit, LimitValue, Limitable, Primitive, Type }
 import json { Tree }
 import random { Rng }
 import ./model
@@ -58,6 +58,10 @@ pub fn random_type(edit rng: Rng, depth: Int, count: Int, earlier: Int) -> Type 
   if depth == 0 or rng.chance(0.1) {
     if earlier > 0 and rng.chance(0.7) { return :named(type_names[rng.below(earlier)]) }
     if rng.chance(0.2) { return :enum(random_labels(edit rng)) }
+    if rng.chance(0.2) {
+      return :limited(limitables[rng.below(3)], random_limits(edit rng))
+    }
+
     return :primitive(if rng.chance(0.6) { :int } else { Primitive.all[rng.below(6)] })
   }
 
@@ -65,6 +69,8 @@ pub fn random_type(edit rng: Rng, depth: Int, count: Int, earlier: Int) -> Type 
   inner = if labels.size > 3 { 0 } else { depth - 1 }  // This keeps the slow models quick.
   match rng.below(8) {
     0 => :nullable(random_type(edit rng, depth - 1, count, earlier))
+    1 if rng.chance(0.4) =>
+      :limited_list(random_type(edit rng, depth - 1, count, count), random_limits(edit rng))
     1 => :list(random_type(edit rng, depth - 1, count, count))
     2 => :map(random_type(edit rng, depth - 1, count, count))
     3 => :tuple(labels.map(_ => random_type(edit rng, inner, count, count)))
@@ -93,6 +99,46 @@ fn random_labels(edit rng: Rng) -> List<Text> {
 
   rng.shuffle(edit labels)
   labels
+}
+
+const limitables: List<Limitable> = [:int, :number, :text]
+
+// Each is JSON, and no two are the same limit.
+pub const odd_limit_values: List<Text> = [
+  "1",
+  "1.0",
+  "1e0",
+  "1E+0",
+  "0",
+  "-0",
+  "9007199254740992",
+  "9007199254740993",
+  "1e999",
+  "true",
+  "false",
+  `"1"`,
+  `"true"`,
+  `""`,
+  `"a>, b: \"#\\"`,
+]
+
+pub fn limit_value(text: Str) -> LimitValue {
+  match tree(text) {
+    :text(string) => :text(string)
+    :number(number) => :number(number)
+    :bool(is_true) => :bool(is_true)
+    else => panic("{text} can't be a limit")
+  }
+}
+
+fn random_limit_value(edit rng: Rng) -> LimitValue {
+  limit_value(
+    if rng.chance(0.6) { "1" } else { odd_limit_values[rng.below(odd_limit_values.size)] }
+  )
+}
+
+fn random_limits(edit rng: Rng) -> List<Limit> {
+  random_labels(edit rng).map(name => Limit { name, value: random_limit_value(edit rng) })
 }
 
 const odd_values: List<Text> = [
@@ -151,6 +197,8 @@ fn fitting_value(edit rng: Rng, definitions: [Definition], written: Type, depth:
     :enum(choices) if rng.choice(choices) is some(choice) and rng.chance(0.7) =>
       return :text(choice)
     :primitive(_) | :enum(_) => return odd_value(edit rng)
+    :limited(primitive, _) =>
+      return fitting_value(edit rng, definitions, :primitive(primitive), depth)
     :named(name) => {
       body = model.definition_of(definitions, name).body
       return random_value(edit rng, definitions, body, depth)
@@ -160,7 +208,7 @@ fn fitting_value(edit rng: Rng, definitions: [Definition], written: Type, depth:
     } else {
       random_value(edit rng, definitions, inner, depth)
     }
-    :list(inner) => return :list(List.filled_by(rng.below(3), _ => {
+    :list(inner) | :limited_list(inner, _) => return :list(List.filled_by(rng.below(3), _ => {
       random_value(edit rng, definitions, inner, depth - 1)
     }))
     :tuple(items) =>
@@ -229,6 +277,11 @@ fn disguised(
       if rng.chance(0.8) { name = "Copy{name}" }
     }
     :primitive(_) => {}
+    :limited(_, limits) => rng.shuffle(edit limits)
+    :limited_list(inner, limits) => {
+      rng.shuffle(edit limits)
+      inner = disguised(edit rng, originals, inner, slip_odds, unrolls)
+    }
     :enum(choices) => rng.shuffle(edit choices)
     :nullable(inner) | :list(inner) | :map(inner) =>
       inner = disguised(edit rng, originals, inner, slip_odds, unrolls)
@@ -258,7 +311,7 @@ fn disguised(
   result
 }
 
-// Renames the first member, or has two of a tuple's items change places.
+// Renames the first member, changes a limit, or has two of a tuple's items change places.
 fn slip_one_member(edit rng: Rng, edit written: Type) {
   label = odd_labels[rng.below(odd_labels.size)]
   match edit written {
@@ -269,6 +322,9 @@ fn slip_one_member(edit rng: Rng, edit written: Type) {
     }
     :variant(cases) => if cases.size > 0 and cases.all(case => case.name != label) {
       cases[0].name = label
+    }
+    :limited(_, limits) | :limited_list(_, limits) => if limits.size > 0 {
+      limits[0].value = random_limit_value(edit rng)
     }
     :tuple(items) => if items.size > 0 { items.swap(rng.below(items.size), items.size - 1) }
     else => {}

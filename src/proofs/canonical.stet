@@ -7,10 +7,13 @@ spec fn is_written(shapes: [Numbered], names: Map<Size, Text>, at: Size, written
   Numbered { head, parts } = shapes.get(at) else return false
   parts.size == head.part_count() and match written {
     :named(name) => names.get(at) == name
-    :primitive(primitive) => head == :primitive(primitive)
+    :primitive(primitive) => head == :primitive(primitive, [])
+    :limited(primitive, limits) => head == :primitive(primitive, limits)
     :enum(choices) => head == :enum(choices)
     :nullable(inner) => head is :nullable and is_written(shapes, names, parts[0], inner)
-    :list(inner) => head is :list and is_written(shapes, names, parts[0], inner)
+    :list(inner) => head == :list([]) and is_written(shapes, names, parts[0], inner)
+    :limited_list(inner, limits) =>
+      head == :list(limits) and is_written(shapes, names, parts[0], inner)
     :map(inner) => head is :map and is_written(shapes, names, parts[0], inner)
     :tuple(items) => head is :tuple(size)
       and size == items.size
@@ -130,7 +133,7 @@ spec fn Reading.gives(self, definitions: [Definition]) -> Bool {
 
 spec fn inner_type(written: Type, position: Int) -> Type {
   match written {
-    :nullable(inner) | :list(inner) | :map(inner) => inner
+    :nullable(inner) | :list(inner) | :limited_list(inner, _) | :map(inner) => inner
     :tuple(items) if items.get(position) is some(item) => item
     :record(fields) | :open_record(fields, _) if fields.get(position) is some(field) => field.holds
     :open_record(_, rest) => rest

@@ -11,12 +11,17 @@ spec fn is_outline(written: Type, head: Head, parts: [Type]) -> Bool {
 
   parts.size == head.part_count() and match written {
     :named(_) => false
-    :primitive(primitive) => head == :primitive(primitive)
+    :primitive(primitive) => head == :primitive(primitive, [])
+    :limited(primitive, limits) => head is :primitive(kind, kept)
+      and kind == primitive
+      and spelling.are_same_limits(limits, kept)
     :enum(choices) => head is :enum(names)
       and every choice in choices { names.has(choice) }
       and every name in names { choices.has(name) }
     :nullable(inner) => head is :nullable and parts[0] == inner
-    :list(inner) => head is :list and parts[0] == inner
+    :list(inner) => head == :list([]) and parts[0] == inner
+    :limited_list(inner, limits) =>
+      head is :list(kept) and spelling.are_same_limits(limits, kept) and parts[0] == inner
     :map(inner) => head is :map and parts[0] == inner
     :tuple(items) => head is :tuple(_) and parts == items
     :record(fields) => head is :record(labels)
@@ -129,8 +134,8 @@ proof fn finished_nodes_spell(linker: Linker, types: TypeGraph, at: Size, writte
 
   parts = types.nodes[at].parts
   match written {
-    :named(_) | :primitive(_) | :enum(_) => {}
-    :nullable(inner) | :list(inner) | :map(inner) =>
+    :named(_) | :primitive(_) | :limited(_, _) | :enum(_) => {}
+    :nullable(inner) | :list(inner) | :limited_list(inner, _) | :map(inner) =>
       finished_nodes_spell(linker, types, parts[0], inner)
     :tuple(items) => {
       prove every position, item in items {
