@@ -9,6 +9,7 @@ import json
 import scan
 import ./src/canonical
 import ./src/difference
+import ./src/document
 import ./src/linker
 import ./src/meaning
 import ./src/merge_check
@@ -35,11 +36,20 @@ pub type SchemaError = linker.SchemaError
 pub type Mention = linker.Mention
 pub type Difference = difference.Difference
 pub type Step = difference.Step
+pub type Imported = document.Imported
+pub type Unread = document.Unread
+pub type DocumentError = document.DocumentError
 
 // Reads definitions in the notation that README.md describes. They may refer to types that are
 // defined elsewhere.
 pub fn parse_definitions(text: Str) -> List<Definition> fails ParseError {
   parser.parse_definitions(text)
+}
+
+// Reads a JSON Schema or OpenAPI document, in JSON, into a definition for each entry of `$defs`,
+// `definitions` and `components.schemas`. If the root is given a name, it's the first entry.
+pub fn read_json_schema(text: Str, root_name: Str? = none) -> Imported fails DocumentError {
+  document.read_document(text, root_name)
 }
 
 // Puts a prefix on the names that these definitions define, so that services which use the same

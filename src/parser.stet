@@ -12,8 +12,7 @@ const number_characters = ascii_set("+-.0123456789Ee")
 const quote_or_backslash = ascii_set("\"\\")
 
 pub fn parse_definitions(text: Str) -> List<Definition> fails ParseError {
-  // The scanner only ends a line, and so a comment, at LF. This leaves every offset as it was.
-  source = text.replace("\r\n", " \n").replace("\r", "\n")
+  source = with_lf_line_ends(text)
   var input = scan.new(source, scan.Comments { line: "#" }), definitions = List<Definition>()
   _ = input.eat(byte_order_mark)
   while input.skip_to_token() is not none {
@@ -29,6 +28,9 @@ pub fn parse_definitions(text: Str) -> List<Definition> fails ParseError {
 
   definitions
 }
+
+// The scanner only ends a line, and so a comment, at LF. This leaves every offset as it was.
+pub fn with_lf_line_ends(text: Str) -> Text { text.replace("\r\n", " \n").replace("\r", "\n") }
 
 fn parse_type(edit input: Scanner) -> Type {
   max_depth max_nesting

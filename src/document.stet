@@ -1,0 +1,111 @@
+// Turns the entries of a JSON Schema or OpenAPI document into definitions.
+
+import json { Doc, Member, Members, Node }
+import scan { ParseError }
+import ./entry_reader { Reader, Stop }
+import ./parser
+import ./pointer
+import ./syntax { Definition, type_name_text }
+
+// There's a definition for every entry. One that's listed in `unread` is a distinct `any`.
+pub data Imported { definitions: List<Definition>, unread: List<Unread> }
+
+// `pointer` is the JSON pointer of a keyword that stopped the entry from being read.
+pub data Unread { name: Text, pointer: Text }
+
+pub Unread is Shown {
+  fn text(self) -> Text { "{type_name_text(@name)} is unread, because of {@pointer}" }
+}
+
+pub type DocumentError =
+  | not_json(ParseError)
+  // This says which of the json module's limits the text is over.
+  | too_large(Text)
+  // This has the JSON pointer of the second entry that has some name.
+  | name_taken(Text)
+
+pub DocumentError is Shown {
+  fn text(self) -> Text {
+    match self {
+      :not_json(error) => "{error}"
+      :too_large(reason) => "the text {reason}"
+      :name_taken(at) => "the entry at {at} has the name of an earlier one"
+    }
+  }
+}
+
+// This is as deep as the json module can read.
+const max_json_depth = 10_000
+
+data Entry { name: Str, pointer: Text, schema: Node }
+
+// An object whose members are entries, and the member of the root that it is or is in.
+data Holder { member: Str, pointer: Text, entries: Members }
+
+pub fn read_document(text: Str, root_name: Str?) -> Imported fails DocumentError {
+  parsed = parse_json(text)
+  root = parsed.root()
+  holders = holders_in(root)
+  entries = entries_of(root, root_name, holders)
+  var reader = Reader.new(holders.map(holder => holder.member))
+  var imported = Imported { definitions: [], unread: [] }
+  for entry in entries {
+    body = reader.read_entry(entry.pointer, entry.schema) catch Stop(stop) {
+      imported.unread.push(Unread { name: entry.name, pointer: stop.pointer })
+      imported.definitions.push(Definition {
+        name: entry.name,
+        body: :primitive(:any),
+        is_distinct: true,
+      })
+
+      continue
+    }
+
+    imported.definitions.push(Definition { name: entry.name, body })
+  }
+
+  imported
+}
+
+// A repeated name is allowed here, so that it only costs the entry that it's in.
+fn parse_json(text: Str) -> Doc fails DocumentError {
+  json.parse_with(text, json.Options {
+    max_depth: max_json_depth,
+    allow_duplicates: true,
+  }) catch e {
+    offset = e.offset else fail DocumentError.too_large("{e}")
+    input = scan.new(parser.with_lf_line_ends(text))
+    fail DocumentError.not_json(input.error_at(offset, "the text {e}"))
+  }
+}
+
+fn holders_in(root: Node) -> List<Holder> {
+  var holders = List<Holder>()
+  for Member { name, value } in root.as_object() else json.no_members {
+    if name is "$defs" | "definitions" and value.as_object() is some(entries) {
+      holders.push(Holder { member: name, pointer: "/{name}", entries })
+    } else if name == "components" and value.at("schemas").as_object() is some(entries) {
+      holders.push(Holder { member: name, pointer: "/components/schemas", entries })
+    }
+  }
+
+  holders
+}
+
+fn entries_of(root: Node, root_name: Str?, holders: [Holder]) -> List<Entry> fails DocumentError {
+  var entries = List<Entry>()
+  if root_name is some(name) { entries.push(Entry { name, pointer: "", schema: root }) }
+  for holder in holders {
+    for Member { name, value } in copy holder.entries {
+      entries.push(Entry { name, pointer: holder.pointer + pointer.step(name), schema: value })
+    }
+  }
+
+  // A reference to a name that two entries had could mean either.
+  var names = Set<Str>()
+  for entry in entries {
+    if not names.add(entry.name) { fail DocumentError.name_taken(entry.pointer) }
+  }
+
+  entries
+}

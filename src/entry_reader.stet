@@ -1,0 +1,135 @@
+// Reads one entry of a document as a type, or stops at what the notation can't say.
+//
+// It must stop at any keyword that it neither reads nor is meant to ignore. Otherwise two entries
+// that differ only there would be merged.
+
+import json { Member, Node }
+import ./pointer { step }
+import ./syntax { Field, Type }
+
+pub data Stop { pointer: Text }
+
+// The members of a schema that aren't ignored, in order.
+type Keywords = Map<Str, Node>
+
+// What the keyword `type` can name.
+type Kind = null | boolean | string | number | integer | array | object
+
+const annotations: List<Text> = [
+  "title", "description", "default", "example", "examples", "deprecated", "readOnly", "writeOnly",
+  "$comment", "$schema",
+]
+
+fn is_ignored(keyword: Str, value: Node) -> Bool {
+  annotations.has(keyword)
+    or keyword.starts_with("x-")
+    or (keyword == "nullable" and value.as_bool() == false)
+}
+
+pub type Reader {
+  // The members of the root that hold entries.
+  holders: List<Text>,
+  // Where the schema that's being read is.
+  pointer: Text = "",
+}
+
+pub fn Reader.new(take holders: List<Text>) -> Reader { Reader { holders } }
+
+pub fn Reader.read_entry(edit self, pointer: Str, schema: Node) -> Type fails Stop {
+  @pointer = pointer
+  @read_schema(schema)
+}
+
+fn Reader.stop_at(self, keyword: Str) -> Stop { Stop { pointer: @pointer + step(keyword) } }
+
+// Reads a schema that's some steps below the current one.
+fn Reader.read_below(edit self, steps: Str, schema: Node) -> Type fails Stop {
+  size = @pointer.size
+  @pointer.add(steps)
+  found = @read_schema(schema)
+  @pointer.truncate(size)
+  found
+}
+
+fn Reader.read_schema(edit self, schema: Node) -> Type fails Stop {
+  keywords = @keywords_of(schema)
+  if keywords.is_empty() { return :primitive(:any) }
+  if keywords.has("type") { return @read_typed(keywords) }
+  fail @stop_at(keywords.key_at(0))
+}
+
+fn Reader.keywords_of(self, schema: Node) -> Keywords fails Stop {
+  from schema
+
+  var keywords = Keywords()
+  if schema.as_bool() == true { return keywords }
+
+  members = schema.as_object() else fail Stop { pointer: @pointer }
+  for Member { name, value } in members {
+    if @pointer.is_empty() and (name == "$id" or @holders.has(name)) { continue }
+    if keywords.has(name) { fail @stop_at(name) }
+    if not is_ignored(name, value) { keywords[name] = value }
+  }
+
+  keywords
+}
+
+fn Reader.read_typed(edit self, keywords: Keywords) -> Type fails Stop {
+  kind = kind_named(keywords["type"]) else fail @stop_at("type")
+  for keyword, _ in keywords {
+    if not is_structural(keyword, kind) { fail @stop_at(keyword) }
+  }
+
+  match kind {
+    :null => :primitive(:null)
+    :boolean => :primitive(:bool)
+    :string => :primitive(:text)
+    :number => :primitive(:number)
+    :integer => :primitive(:int)
+    :array => :list(@read_or_any(keywords, "items"))
+    :object => @read_object(keywords)
+  }
+}
+
+fn kind_named(name: Node) -> Kind? { Kind.from_name(try name.as_text()) }
+
+table is_structural(keyword: Str, kind: Kind) -> Bool {
+  "type"  | _      => true
+  "items" | :array => true
+  "properties" or "required" or "additionalProperties" | :object => true
+  _       | _      => false
+}
+
+fn Reader.read_or_any(edit self, keywords: Keywords, keyword: Str) -> Type fails Stop {
+  schema = keywords.get(keyword) else return :primitive(:any)
+  @read_below(step(keyword), schema)
+}
+
+fn Reader.read_object(edit self, keywords: Keywords) -> Type fails Stop {
+  var fields = List<Field>(), names = Set<Str>()
+  required = required_names(keywords) else fail @stop_at("required")
+  if keywords.get("properties") is some(properties) {
+    members = properties.as_object() else fail @stop_at("properties")
+    for Member { name, value } in members {
+      if not names.add(name) { fail @stop_at("properties") }
+      holds = @read_below("/properties{step(name)}", value)
+      fields.push(Field { name, holds, is_optional: not required.has(name) })
+    }
+  }
+
+  if not required.all(name => names.has(name)) { fail @stop_at("required") }
+  if keywords.get("additionalProperties") is some(others) and others.as_bool() == false {
+    return :record(fields)
+  }
+
+  rest = @read_or_any(keywords, "additionalProperties")
+  if fields.is_empty() { :map(rest) } else { :open_record(fields, rest) }
+}
+
+// Returns none if `required` isn't a list of strings.
+fn required_names(keywords: Keywords) -> Set<Text>? {
+  var names = Set<Text>()
+  listed = keywords.get("required") else return names
+  for item in try listed.as_list() { names.add(try item.as_text()) }
+  names
+}

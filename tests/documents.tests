@@ -1,0 +1,97 @@
+// What a document's entries are, and when the whole call fails.
+
+import dupetypes { DocumentError, Imported, ParseError, Schema, Unread, read_json_schema }
+import ./samples { tree }
+
+// Returns the definitions and then the unread entries, a line for each.
+fn lines_of(document: Str, root_name: Str? = none) -> List<Text> {
+  Imported { definitions, unread } = read_json_schema(document, root_name)
+  Schema.new(definitions).definitions.map(it => it.text()) + unread.map(it => it.text())
+}
+
+test "an entry becomes a definition, and a property may be named like an ignored keyword" {
+  document = `{"$defs":{"Pet":{"type":"object","description":"A pet","required":["id"],`
+    + `"properties":{"id":{"type":"integer"},"title":{"type":"array","items":{"type":"string"}}}}}}`
+  expect lines_of(document) == [`Pet = { id: int, title?: [text], *: any }`]
+
+  schema = Schema.new(read_json_schema(document).definitions)
+  expect schema.accepts("Pet", tree(`{"id":1,"x":[]}`))
+  expect not schema.accepts("Pet", tree(each(`{}`, `{"id":1,"title":3}`)))
+}
+
+test "entries come in the document's order, after the root if it has a name" {
+  document = `{"definitions":{"Z":true,"x-a":{}},"components":{"schemas":{"text":true},"links":{}},`
+    + `"$id":"a","type":"null","$defs":{"title":true}}`
+  entries = `Z = any; "x-a" = any; "text" = any; title = any`
+  expect lines_of(document).join("; ") == entries
+  expect lines_of(document, "Root").join("; ") == "Root = null; {entries}"
+}
+
+test "a document may have no entries" {
+  expect lines_of(each(`{"openapi":"3.1.0"}`, `{"$defs":[],"components":{}}`, "true", "3"))
+    .is_empty()
+}
+
+test "only the root may have an id, or hold entries" {
+  expect lines_of(
+    `{"$defs":{"A":{"$id":"a"},"B":{"$defs":{}}},"type":"array","items":{"$id":"c"}}`,
+    "R",
+  )
+    == [
+      "distinct R = any",
+      "distinct A = any",
+      "distinct B = any",
+      "R is unread, because of /items/$id",
+      "A is unread, because of /$defs/A/$id",
+      "B is unread, because of /$defs/B/$defs",
+    ]
+}
+
+test "an odd entry doesn't cost the others" {
+  imported =
+    read_json_schema(`{"$defs":{"A":{"type":"null"},"a/~":{"not":{}},"C":{"type":"null"}}}`)
+  expect imported.unread == [Unread { name: "a/~", pointer: "/$defs/a~1~0/not" }]
+  expect Schema.new(imported.definitions).duplicates() == [["A", "C"]]
+}
+
+test "two entries can't have one name" {
+  expect read_json_schema(
+    `{"$defs":{"A":true},"definitions":{"A":{"type":"null"}}}`
+  ) fails :name_taken("/definitions/A")
+  expect read_json_schema(`{"$defs":{"A":true,"A":{}}}`) fails :name_taken("/$defs/A")
+  expect read_json_schema(`{"$defs":{"A":true}}`, "A") fails :name_taken("/$defs/A")
+  expect DocumentError.name_taken("/$defs/A").text()
+    == "the entry at /$defs/A has the name of an earlier one"
+}
+
+test "text that isn't JSON is refused, with its place" {
+  expect read_json_schema(`{"$defs":`) fails :not_json(ParseError { line: 1, column: 10, .. })
+  expect read_json_schema(["\{", `"a":1,`, "  b}"].join(each("\n", "\r\n", "\r"))) fails :not_json(
+    ParseError { line: 3, column: 3, .. }
+  )
+  expect read_json_schema(each("", "\{} \{}", "a: 1")) fails :not_json(_)
+}
+
+test "a repeated name only costs the entry that it leaves in doubt" {
+  expect lines_of(
+    `{"paths":{"/":1,"/":2},"$defs":{"A":{"type":"null","type":"string"},"B":{"title":"","title":""},`
+      + `"C":{"type":"object","properties":{"a":true,"a":{"type":"null"}}}}}`
+  )
+    == [
+      "distinct A = any",
+      "B = any",
+      "distinct C = any",
+      "A is unread, because of /$defs/A/type",
+      "C is unread, because of /$defs/C/properties",
+    ]
+}
+
+test "text that's too deep for the json module is refused" {
+  expect read_json_schema("[".repeat(10_001) + "]".repeat(10_001)) fails :too_large(
+    "is nested too deeply: the limit is 10000 levels"
+  )
+}
+
+test "a document may start with a byte-order mark" {
+  expect lines_of("\u{feff}true", "A") == ["A = any"]
+}
