@@ -54,9 +54,31 @@ fn Reader.read_below(edit self, steps: Str, schema: Node) -> Type fails Stop {
 fn Reader.read_schema(edit self, schema: Node) -> Type fails Stop {
   keywords = @keywords_of(schema)
   if keywords.is_empty() { return :primitive(:any) }
+  if keywords.has("enum") or keywords.has("const") { return @read_enum(keywords) }
   if keywords.has("type") { return @read_typed(keywords) }
-  fail @stop_at(keywords.key_at(0))
+
+  // Any other form has to stand alone.
+  form = if keywords.has("anyOf") { "anyOf" } else { fail @stop_at(keywords.key_at(0)) }
+  for keyword, _ in keywords {
+    if keyword != form { fail @stop_at(keyword) }
+  }
+
+  @read_any_of(keywords[form])
 }
+
+fn Reader.read_any_of(edit self, members: Node) -> Type fails Stop {
+  [first, second] = items_of(members) else fail @stop_at("anyOf")
+  null_at = if second.at("type").as_text() == "null" { 1 } else { 0 }
+  (null, other) = if null_at == 1 { (second, first) } else { (first, second) }
+  if null.at("type").as_text() != "null"
+      or @read_below("/anyOf/{null_at}", null) is not :primitive(:null) {
+    fail @stop_at("anyOf")
+  }
+
+  :nullable(@read_below("/anyOf/{1 - null_at}", other))
+}
+
+fn items_of(list: Node) -> List<Node> { (list.as_list() else json.no_items).list() }
 
 fn Reader.keywords_of(self, schema: Node) -> Keywords fails Stop {
   from schema
@@ -74,13 +96,72 @@ fn Reader.keywords_of(self, schema: Node) -> Keywords fails Stop {
   keywords
 }
 
+// Returns what `type` names, and whether null is added to that.
+fn Reader.declared_type(self, keywords: Keywords) -> (Kind, Bool) fails Stop {
+  is_nullable = keywords.has("nullable")
+  if is_nullable and keywords["nullable"].as_bool() != true { fail @stop_at("nullable") }
+
+  written = keywords["type"]
+  names: List<Node> = if written.as_list() is none { [written] } else { items_of(written) }
+  kinds = names.map(name => kind_named(name))
+  match kinds {
+    [some(kind)] => (kind, is_nullable and kind is not :null)
+    [some(kind), some(:null)] if kind is not :null => (kind, true)
+    [some(:null), some(kind)] if kind is not :null => (kind, true)
+    else => fail @stop_at("type")
+  }
+}
+
+// A value has to be allowed by each of `enum`, `const` and `type`.
+fn Reader.read_enum(self, keywords: Keywords) -> Type fails Stop {
+  form = if keywords.has("enum") { "enum" } else { "const" }
+  var values = @values_of(keywords, form)
+  if keywords.has("const") { values = values.intersection(@values_of(keywords, "const")) }
+  if keywords.has("type") {
+    (kind, is_nullable) = @declared_type(keywords)
+    values.retain(value => if value is none {
+      is_nullable or kind is :null
+    } else {
+      kind is :string
+    })
+  }
+
+  for keyword, _ in keywords {
+    is_read =
+      keyword is "enum" | "const" | "type" or (keyword == "nullable" and keywords.has("type"))
+    if not is_read { fail @stop_at(keyword) }
+  }
+
+  choices = values.filter_map(value => value)
+  if not values.has(none) { return :enum(choices) }
+  if choices.is_empty() { :primitive(:null) } else { :nullable(:enum(choices)) }
+}
+
+// Returns the strings of `enum` or `const`, with none for null.
+fn Reader.values_of(self, keywords: Keywords, keyword: Str) -> Set<Text?> fails Stop {
+  written = keywords[keyword]
+  if keyword == "enum" and written.as_list() is none { fail @stop_at(keyword) }
+
+  var values = Set<Text?>()
+  items: List<Node> = if keyword == "enum" { items_of(written) } else { [written] }
+  for item in items {
+    match item.value() {
+      :text(text) => values.add(some(text))
+      :null => values.add(none)
+      else => fail @stop_at(keyword)
+    }
+  }
+
+  values
+}
+
 fn Reader.read_typed(edit self, keywords: Keywords) -> Type fails Stop {
-  kind = kind_named(keywords["type"]) else fail @stop_at("type")
+  (kind, is_nullable) = @declared_type(keywords)
   for keyword, _ in keywords {
     if not is_structural(keyword, kind) { fail @stop_at(keyword) }
   }
 
-  match kind {
+  found: Type = match kind {
     :null => :primitive(:null)
     :boolean => :primitive(:bool)
     :string => :primitive(:text)
@@ -89,15 +170,19 @@ fn Reader.read_typed(edit self, keywords: Keywords) -> Type fails Stop {
     :array => :list(@read_or_any(keywords, "items"))
     :object => @read_object(keywords)
   }
+
+  if is_nullable { :nullable(found) } else { found }
 }
 
 fn kind_named(name: Node) -> Kind? { Kind.from_name(try name.as_text()) }
 
-table is_structural(keyword: Str, kind: Kind) -> Bool {
-  "type"  | _      => true
-  "items" | :array => true
-  "properties" or "required" or "additionalProperties" | :object => true
-  _       | _      => false
+fn is_structural(keyword: Str, kind: Kind) -> Bool {
+  match keyword {
+    "type" | "nullable" => true
+    "items" => kind is :array
+    "properties" | "required" | "additionalProperties" => kind is :object
+    else => false
+  }
 }
 
 fn Reader.read_or_any(edit self, keywords: Keywords, keyword: Str) -> Type fails Stop {

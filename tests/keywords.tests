@@ -79,3 +79,65 @@ test "so does a keyword that holds the wrong thing" {
     `{"type":"object","properties":{"a":true},"required":` + each("true", "[1]", `["a","b"]`) + "}"
   ) == "stops at /required"
 }
+
+test "there are three ways to make a type nullable" {
+  expect reading(
+    each(
+      `{"type":["string","null"]}`,
+      `{"type":["null","string"],"nullable":true}`,
+      `{"type":"string","nullable":true}`,
+      `{"anyOf":[{"type":"null"},{"type":"string"}]}`,
+      `{"anyOf":[{"type":"string"},{"type":"null","title":"None"}],"default":null}`,
+    )
+  ) == "?text"
+  expect reading(`{"type":["null","array"],"items":{"type":["integer"]}}`) == "?[int]"
+  expect reading(`{"anyOf":[{"type":["string","null"]},{"type":"null"}]}`) == "??text"
+  expect reading(each(`{"type":"null","nullable":true}`, `{"type":["null"]}`)) == "null"
+}
+
+test "no other union is read" {
+  types =
+    each("", `"string","integer"`, `"string","null","array"`, `"null","null"`, `"string",null`)
+  expect reading(`{"type":[` + types + "]}") == "stops at /type"
+
+  members = each("", `{"type":"null"}`, `true,{"type":"string"}`, `true,true,{"type":"null"}`)
+  expect reading(`{"anyOf":[` + members + "]}") == "stops at /anyOf"
+}
+
+test "anyOf stands alone, and so does its null" {
+  expect reading(`{"anyOf":[true,{"type":"null"}],"type":"string"}`) == "stops at /anyOf"
+  expect reading(`{"anyOf":[true,{"type":"null"}],"not":{}}`) == "stops at /not"
+  expect reading(`{"anyOf":[true,{"type":"null","not":{}}]}`) == "stops at /anyOf/1/not"
+  expect reading(`{"anyOf":[true,{"type":"null","enum":[]}]}`) == "stops at /anyOf"
+  expect reading(`{"anyOf":[{"type":"null"},false]}`) == "stops at /anyOf/1"
+}
+
+test "nullable is true, and beside a type" {
+  expect reading(
+    each(`{"nullable":true}`, `{"enum":["a"],"nullable":true}`, `{"type":"string","nullable":1}`)
+  ) == "stops at /nullable"
+}
+
+test "an enum has the values that all of its keywords allow" {
+  expect reading(each(`{"type":["string","null"],"enum":["a",null]}`, `{"enum":[null,"a"]}`))
+    == `?enum { a }`
+  expect reading(
+    each(
+      `{"type":"string","nullable":true,"enum":["a"]}`,
+      `{"const":"a"}`,
+      `{"type":"string","enum":["a",null,"a"]}`,
+      `{"enum":["b",null,"a"],"const":"a"}`,
+    )
+  ) == `enum { a }`
+  expect reading(`{"enum":["z","null","a"]}`) == `enum { z, null, a }`
+  expect reading(each(`{"const":null}`, `{"type":["integer","null"],"enum":["a",null]}`)) == "null"
+  expect reading(
+    each(`{"enum":[]}`, `{"type":"integer","const":"a"}`, `{"enum":["a"],"const":"b"}`)
+  ) == `enum {}`
+}
+
+test "an enum holds only strings and null" {
+  expect reading(each(`{"enum":["a",1]}`, `{"type":"boolean","enum":[true]}`, `{"enum":"a"}`))
+    == "stops at /enum"
+  expect reading(each(`{"const":1}`, `{"enum":["a"],"const":["a"]}`)) == "stops at /const"
+}
