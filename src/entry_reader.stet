@@ -5,7 +5,7 @@
 
 import json { Member, Node }
 import ./pointer { step }
-import ./syntax { Field, Type }
+import ./syntax { Field, Limit, LimitValue, Limitable, Type }
 
 pub data Stop { pointer: Text }
 
@@ -157,17 +157,23 @@ fn Reader.values_of(self, keywords: Keywords, keyword: Str) -> Set<Text?> fails 
 
 fn Reader.read_typed(edit self, keywords: Keywords) -> Type fails Stop {
   (kind, is_nullable) = @declared_type(keywords)
-  for keyword, _ in keywords {
-    if not is_structural(keyword, kind) { fail @stop_at(keyword) }
+  var limits = List<Limit>()
+  for keyword, written in keywords {
+    if is_structural(keyword, kind) { continue }
+    value = limit_value(keyword, kind, written) else fail @stop_at(keyword)
+    limits.push(Limit { name: keyword, value })
   }
 
   found: Type = match kind {
     :null => :primitive(:null)
     :boolean => :primitive(:bool)
-    :string => :primitive(:text)
-    :number => :primitive(:number)
-    :integer => :primitive(:int)
-    :array => :list(@read_or_any(keywords, "items"))
+    :string => limited(:text, limits)
+    :number => limited(:number, limits)
+    :integer => limited(:int, limits)
+    :array => {
+      item = @read_or_any(keywords, "items")
+      if limits.is_empty() { :list(item) } else { :limited_list(item, limits) }
+    }
     :object => @read_object(keywords)
   }
 
@@ -183,6 +189,33 @@ fn is_structural(keyword: Str, kind: Kind) -> Bool {
     "properties" | "required" | "additionalProperties" => kind is :object
     else => false
   }
+}
+
+// Returns none unless the keyword is a limit on this kind, and holds what such a limit does.
+fn limit_value(keyword: Str, kind: Kind, written: Node) -> LimitValue? {
+  value: LimitValue = match written.value() {
+    :text(text) => :text(text)
+    :number(source) => :number(json.Number.of(source) else panic("it was parsed as a number"))
+    :bool(is_true) => :bool(is_true)
+    else => return none
+  }
+
+  is_numeric = kind is :number | :integer
+  is_limit = match (keyword, value) {
+    ("format", :text(_)) => kind is :string or is_numeric
+    ("pattern", :text(_)) | ("minLength" | "maxLength", :number(_)) => kind is :string
+    ("minimum" | "maximum" | "multipleOf", :number(_)) => is_numeric
+    // OpenAPI 3.0 writes a boolean here.
+    ("exclusiveMinimum" | "exclusiveMaximum", :number(_) | :bool(_)) => is_numeric
+    ("minItems" | "maxItems", :number(_)) | ("uniqueItems", :bool(_)) => kind is :array
+    else => false
+  }
+
+  if is_limit { value } else { none }
+}
+
+fn limited(primitive: Limitable, take limits: List<Limit>) -> Type {
+  if limits.is_empty() { :primitive(primitive) } else { :limited(primitive, limits) }
 }
 
 fn Reader.read_or_any(edit self, keywords: Keywords, keyword: Str) -> Type fails Stop {

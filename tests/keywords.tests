@@ -141,3 +141,44 @@ test "an enum holds only strings and null" {
     == "stops at /enum"
   expect reading(each(`{"const":1}`, `{"enum":["a"],"const":["a"]}`)) == "stops at /const"
 }
+
+test "a limit is read on the types that it's for, and stops any other" {
+  (keyword, value, kinds) = each(
+    ("format", `"a"`, "string number integer"),
+    ("pattern", `"^\\d\""`, "string"),
+    ("minLength", "1", "string"),
+    ("maxLength", "1.0", "string"),
+    ("minimum", "-0.50", "number integer"),
+    ("maximum", "1E+400", "number integer"),
+    ("exclusiveMinimum", "9007199254740993", "number integer"),
+    ("exclusiveMaximum", "0", "number integer"),
+    ("exclusiveMaximum", "true", "number integer"),
+    ("multipleOf", "2", "number integer"),
+    ("minItems", "0", "array"),
+    ("maxItems", "3", "array"),
+    ("uniqueItems", "false", "array"),
+  )
+
+  limit = "\"{keyword}\":{value}"
+  expect reading("\{{limit}}") == "stops at /{keyword}"
+  for kind in ["null", "boolean", "string", "number", "integer", "array", "object"] {
+    plain = reading("\{\"type\":\"{kind}\"}")
+    expect reading("\{{limit},\"type\":\"{kind}\"}")
+      == if kinds.contains(kind) { "{plain}<{keyword}: {value}>" } else { "stops at /{keyword}" }
+    expect reading("\{\"{keyword}\":null,\"type\":\"{kind}\"}") == "stops at /{keyword}"
+  }
+}
+
+test "a nullable type has its limits inside, in the document's order" {
+  expect reading(`{"type":["string","null"],"maxLength":3,"format":"a"}`)
+    == `?text<maxLength: 3, format: "a">`
+}
+
+test "a limit of the wrong kind stops the reading" {
+  expect reading(`{"type":"string","maxLength":"3"}`) == "stops at /maxLength"
+  expect reading(`{"type":"string","pattern":3}`) == "stops at /pattern"
+}
+
+test "so does a limit on an enum, which would otherwise be merged with one that lacks it" {
+  expect reading(`{"type":"string","enum":["a","bb"],"maxLength":1}`) == "stops at /maxLength"
+}
