@@ -47,7 +47,8 @@ pub fn read_document(text: Str, root_name: Str?) -> Imported fails DocumentError
   root = parsed.root()
   holders = holders_in(root)
   entries = entries_of(root, root_name, holders)
-  var reader = Reader.new(holders.map(holder => holder.member))
+  members = Set<Text>.of(holders.map(holder => holder.member))
+  var reader = Reader.new(members, Map<Text, Text>.of(entries, it => (it.pointer, it.name)))
   var imported = Imported { definitions: [], unread: [] }
   for entry in entries {
     body = reader.read_entry(entry.pointer, entry.schema) catch Stop(stop) {

@@ -4,7 +4,7 @@
 // that differ only there would be merged.
 
 import json { Member, Node }
-import ./pointer { step }
+import ./pointer { fragment_of, step }
 import ./syntax { Field, Limit, LimitValue, Limitable, Type }
 
 pub data Stop { pointer: Text }
@@ -28,12 +28,16 @@ fn is_ignored(keyword: Str, value: Node) -> Bool {
 
 pub type Reader {
   // The members of the root that hold entries.
-  holders: List<Text>,
+  holders: Set<Text>,
+  // The name of the entry at each pointer that a `$ref` may have.
+  names: Map<Text, Text>,
   // Where the schema that's being read is.
   pointer: Text = "",
 }
 
-pub fn Reader.new(take holders: List<Text>) -> Reader { Reader { holders } }
+pub fn Reader.new(take holders: Set<Text>, take names: Map<Text, Text>) -> Reader {
+  Reader { holders, names }
+}
 
 pub fn Reader.read_entry(edit self, pointer: Str, schema: Node) -> Type fails Stop {
   @pointer = pointer
@@ -58,12 +62,24 @@ fn Reader.read_schema(edit self, schema: Node) -> Type fails Stop {
   if keywords.has("type") { return @read_typed(keywords) }
 
   // Any other form has to stand alone.
-  form = if keywords.has("anyOf") { "anyOf" } else { fail @stop_at(keywords.key_at(0)) }
+  form = ["$ref", "allOf", "anyOf"].first_where(keyword => keywords.has(keyword))
+    else fail @stop_at(keywords.key_at(0))
   for keyword, _ in keywords {
     if keyword != form { fail @stop_at(keyword) }
   }
 
-  @read_any_of(keywords[form])
+  match form {
+    "$ref" => :named(@entry_named_by(keywords[form]) else fail @stop_at(form))
+    "allOf" => {
+      [member] = items_of(keywords[form]) else fail @stop_at(form)
+      @read_below("/allOf/0", member)
+    }
+    else => @read_any_of(keywords[form])
+  }
+}
+
+fn Reader.entry_named_by(self, reference: Node) -> Text? {
+  @names.get(try fragment_of(try reference.as_text()))
 }
 
 fn Reader.read_any_of(edit self, members: Node) -> Type fails Stop {

@@ -4,7 +4,7 @@ import dupetypes { DocumentError, Imported, ParseError, Schema, Unread, read_jso
 import ./samples { tree }
 
 // Returns the definitions and then the unread entries, a line for each.
-fn lines_of(document: Str, root_name: Str? = none) -> List<Text> {
+pub fn lines_of(document: Str, root_name: Str? = none) -> List<Text> {
   Imported { definitions, unread } = read_json_schema(document, root_name)
   Schema.new(definitions).definitions.map(it => it.text()) + unread.map(it => it.text())
 }

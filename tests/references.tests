@@ -1,0 +1,102 @@
+// Where a `$ref` may lead, and what happens when it leads elsewhere.
+
+import dupetypes { Schema, read_json_schema, with_prefix }
+import ./documents { lines_of }
+
+test "a JSON Schema's root merges with an OpenAPI schema of its shape" {
+  tree = `{"type":"object","additionalProperties":false,"required":["id"],"properties":`
+    + `{"id":{"type":"string","format":"uuid"},"kids":{"type":"array","minItems":1,"items":{"$ref":"#"}}}}`
+  api =
+    `{"openapi":"3.0.3","paths":{},"components":{"schemas":{"Node":{"type":"object","properties":`
+      + `{"kids":{"type":"array","items":{"$ref":"#/components/schemas/Node"},"minItems":1},`
+      + `"id":{"format":"uuid","type":"string","x-db":1}},"required":["id"],"additionalProperties":false}}}}`
+  expect lines_of(tree, "Tree")
+    == [`Tree = { id: text<format: "uuid">, kids?: [Tree]<minItems: 1> }`]
+
+  gathered = with_prefix("a.", read_json_schema(tree, "Tree").definitions)
+    + with_prefix("b.", read_json_schema(api).definitions)
+  expect Schema.new(gathered).merge().renames["b.Node"] == "a.Tree"
+}
+
+test "an entry that refers to an unread one is still read" {
+  document = `{"$defs":{"U":{"oneOf":[{"type":"string"},{"type":"integer"}]},`
+    + `"V":{"type":"array","items":{"$ref":"other.json#/X"}},`
+    + `"P":{"type":"array","items":{"$ref":"#/$defs/U"}},`
+    + `"Q":{"type":"array","items":{"allOf":[{"$ref":"#/$defs/U"}],"title":"t"}},`
+    + `"R":{"type":"array","items":{"$ref":"#/$defs/V"}}}}`
+  expect lines_of(document) == [
+    "distinct U = any",
+    "distinct V = any",
+    "P = [U]",
+    "Q = [U]",
+    "R = [V]",
+    "U is unread, because of /$defs/U/oneOf",
+    "V is unread, because of /$defs/V/items/$ref",
+  ]
+
+  expect Schema.new(read_json_schema(document).definitions).duplicates() == [["P", "Q"]]
+}
+
+test "the root is read beside its id and its entries" {
+  document =
+    `{"$id":"https://example.com/shop","type":"array","items":{"$ref":"#/$defs/Stock"},"$defs":`
+      + `{"Stock":{"type":"object","additionalProperties":{"type":"integer","minimum":0}},`
+      + `"Bad":{"type":"object","properties":{"shop":{"$ref":"#"},"n":{"type":"integer","maxLength":3}}}}}`
+  expect lines_of(document, "Shop") == [
+    "Shop = [Stock]",
+    "Stock = map<int<minimum: 0>>",
+    "distinct Bad = any",
+    "Bad is unread, because of /$defs/Bad/properties/n/maxLength",
+  ]
+
+  expect lines_of(`{"$ref":"#/$defs/A","$id":"a","$defs":{"A":true}}`, "R") == ["R = A", "A = any"]
+}
+
+test "a reference is unescaped as a URI, and then as a pointer" {
+  expect lines_of(
+    `{"definitions":{"a/b c":{"type":"boolean"},"L":{"$ref":"#/definitions/a~1b%20c"}}}`
+  ) == [`"a/b c" = bool`, `L = "a/b c"`]
+
+  (name, fragment) = each(
+    ("~1", "/$defs/~01"),
+    ("/", "%2F%24defs%2f%7E1"),
+    ("%20", "/$defs/%2520"),
+    ("a+é", "/$defs/a+%C3%A9"),
+    ("100%", "/$defs/100%"),
+    ("", "/$defs/"),
+  )
+
+  document = `{"$defs":{"L":{"$ref":"#` + fragment + `"},"` + name + `":true}}`
+  expect read_json_schema(document).definitions[0].body == :named(name)
+}
+
+// Returns what stops the entry A, in a document that has other places to refer to.
+fn stop_in(schema: Str) -> Text {
+  others = `"other":{"B":true},"$defs":{"B":{"type":"array","items":true},"A":`
+  read_json_schema("\{{others}{schema}}}").unread.map(it => it.pointer).join(" ")
+}
+
+test "a reference to anything but an entry stops the reading" {
+  target = each(
+    `"#"`,
+    `"#/$defs"`,
+    `"#/$defs/B/items"`,
+    `"#/other/B"`,
+    `"a.json#/$defs/B"`,
+    `"B"`,
+    `""`,
+    "3",
+  )
+  expect stop_in(`{"$ref":` + target + "}") == "/$defs/A/$ref"
+}
+
+test "$ref and allOf stand alone, and allOf has one member" {
+  expect stop_in(`{"allOf":[{"allOf":[{"$ref":"#/$defs/B","description":""}]}],"nullable":false}`)
+    == ""
+  expect stop_in(`{"$ref":"#/$defs/B","type":"array"}`) == "/$defs/A/$ref"
+  expect stop_in(`{"$ref":"#/$defs/B","minItems":1}`) == "/$defs/A/minItems"
+  expect stop_in(`{"nullable":true,"allOf":[{"$ref":"#/$defs/B"}]}`) == "/$defs/A/nullable"
+  expect stop_in(`{"allOf":[true],"$ref":"#/$defs/B"}`) == "/$defs/A/allOf"
+  expect stop_in(each(`{"allOf":[]}`, `{"allOf":[true,true]}`, `{"allOf":{}}`)) == "/$defs/A/allOf"
+  expect stop_in(`{"allOf":[{"not":{}}]}`) == "/$defs/A/allOf/0/not"
+}
