@@ -1,11 +1,13 @@
 // Turns the entries of a JSON Schema or OpenAPI document into definitions.
 
+import graph
 import json { Doc, Member, Members, Node }
 import scan { ParseError }
 import ./entry_reader { Reader, Stop }
+import ./linker { wrapped_name }
 import ./parser
-import ./pointer
-import ./syntax { Definition, type_name_text }
+import ./pointer { step }
+import ./syntax { Definition, Type, type_name_text }
 
 // There's a definition for every entry. One that's listed in `unread` is a distinct `any`.
 pub data Imported { definitions: List<Definition>, unread: List<Unread> }
@@ -49,23 +51,48 @@ pub fn read_document(text: Str, root_name: Str?) -> Imported fails DocumentError
   entries = entries_of(root, root_name, holders)
   members = Set<Text>.of(holders.map(holder => holder.member))
   var reader = Reader.new(members, Map<Text, Text>.of(entries, it => (it.pointer, it.name)))
-  var imported = Imported { definitions: [], unread: [] }
-  for entry in entries {
-    body = reader.read_entry(entry.pointer, entry.schema) catch Stop(stop) {
-      imported.unread.push(Unread { name: entry.name, pointer: stop.pointer })
-      imported.definitions.push(Definition {
-        name: entry.name,
-        body: :primitive(:any),
-        is_distinct: true,
-      })
+  var readings = entries.map(entry => reading_of(edit reader, entry))
 
-      continue
-    }
-
-    imported.definitions.push(Definition { name: entry.name, body })
+  // `Schema.new` would refuse a circle. With no names to refer to, its entries stop at their
+  // `$ref`.
+  var nameless = Reader.new(members, Map())
+  for at, circle in circles_in(entries, readings) {
+    if circle is not none { readings[at] = reading_of(edit nameless, entries[at]) }
   }
 
-  imported
+  var definitions = List<Definition>(), unread = List<Unread>()
+  for at, reading in take readings {
+    name = entries[at].name
+    match take reading {
+      :body(body) => definitions.push(Definition { name, body })
+      :stopped(pointer) => {
+        definitions.push(Definition { name, body: :primitive(:any), is_distinct: true })
+        unread.push(Unread { name, pointer })
+      }
+    }
+  }
+
+  Imported { definitions, unread }
+}
+
+type Reading = body(Type) | stopped(Text)
+
+fn reading_of(edit reader: Reader, entry: Entry) -> Reading {
+  :body(reader.read_entry(entry.pointer, entry.schema) catch Stop(stop) {
+    return :stopped(stop.pointer)
+  })
+}
+
+// Returns a number for each entry that's in a circle such as `A = ?A`, and none for the others.
+fn circles_in(entries: [Entry], readings: [Reading]) -> List<Int?> {
+  names = Set<Str>.of(entries.map(entry => entry.name))
+  wraps = graph.Graph.of(readings, (edit edges, reading) => {
+    if reading is :body(body) and wrapped_name(body) is some(name) {
+      edges.add(names.position(name) else panic("a reference that's read is to an entry"))
+    }
+  })
+
+  wraps.cycles()
 }
 
 // A repeated name is allowed here, so that it only costs the entry that it's in.
@@ -98,7 +125,7 @@ fn entries_of(root: Node, root_name: Str?, holders: [Holder]) -> List<Entry> fai
   if root_name is some(name) { entries.push(Entry { name, pointer: "", schema: root }) }
   for holder in holders {
     for Member { name, value } in copy holder.entries {
-      entries.push(Entry { name, pointer: holder.pointer + pointer.step(name), schema: value })
+      entries.push(Entry { name, pointer: holder.pointer + step(name), schema: value })
     }
   }
 

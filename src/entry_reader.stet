@@ -5,7 +5,7 @@
 
 import json { Member, Node }
 import ./pointer { fragment_of, step }
-import ./syntax { Field, Limit, LimitValue, Limitable, Type }
+import ./syntax { Field, Limit, LimitValue, Limitable, Type, max_nesting }
 
 pub data Stop { pointer: Text }
 
@@ -41,7 +41,9 @@ pub fn Reader.new(take holders: Set<Text>, take names: Map<Text, Text>) -> Reade
 
 pub fn Reader.read_entry(edit self, pointer: Str, schema: Node) -> Type fails Stop {
   @pointer = pointer
-  @read_schema(schema)
+  body = @read_schema(schema)
+  if body.is_deeper_than(max_nesting) { fail @stop_at(@keywords_of(schema).key_at(0)) }
+  body
 }
 
 fn Reader.stop_at(self, keyword: Str) -> Stop { Stop { pointer: @pointer + step(keyword) } }

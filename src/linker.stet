@@ -111,7 +111,8 @@ fn wrapping_order(definitions: [Definition]) -> List<u32> {
   order
 }
 
-fn wrapped_name(body: Type) -> Str? {
+// Returns the name that a body is, apart from any `?` before it.
+pub fn wrapped_name(body: Type) -> Str? {
   match body {
     :named(name) => name
     :nullable(inner) => wrapped_name(inner)

@@ -95,3 +95,29 @@ test "text that's too deep for the json module is refused" {
 test "a document may start with a byte-order mark" {
   expect lines_of("\u{feff}true", "A") == ["A = any"]
 }
+
+// Each has what goes before and after a schema, its levels as a type, and its first keyword.
+const wrappers: List<(Text, Text, Int, Text)> = [
+  (`{"items":`, `,"type":"array"}`, 1, "items"),
+  (`{"type":"object","properties":{"a":`, "}}", 1, "type"),
+  (`{"type":"object","nullable":true,"additionalProperties":`, "}", 2, "type"),
+  (`{"anyOf":[{"type":"null"},`, "]}", 1, "anyOf"),
+]
+
+test "an entry is unread if its type would be nested more than 1000 levels deep" {
+  (opening, closing, levels, keyword) = each(wrappers)
+  count = 998 / levels
+  deepest = opening.repeat(count) + `{"type":"array"}` + closing.repeat(count)
+  expect lines_of(deepest, "A").size == 1
+
+  too_deep = opening.repeat(count) + `{"type":["array","null"]}` + closing.repeat(count)
+  expect lines_of(too_deep, "A") == ["distinct A = any", "A is unread, because of /{keyword}"]
+}
+
+test "the deepest text that can be read doesn't overflow the stack" {
+  (opening, closing, _, keyword) = each(wrappers)
+  count = 9_999 / (opening.count("\{") + opening.count("[") - opening.count("}"))
+  expect lines_of(opening.repeat(count) + "\{}" + closing.repeat(count), "A")
+    == ["distinct A = any", "A is unread, because of /{keyword}"]
+  expect lines_of(`{"allOf":[`.repeat(4_999) + "\{}" + "]}".repeat(4_999), "A") == ["A = any"]
+}

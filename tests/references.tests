@@ -100,3 +100,22 @@ test "$ref and allOf stand alone, and allOf has one member" {
   expect stop_in(each(`{"allOf":[]}`, `{"allOf":[true,true]}`, `{"allOf":{}}`)) == "/$defs/A/allOf"
   expect stop_in(`{"allOf":[{"not":{}}]}`) == "/$defs/A/allOf/0/not"
 }
+
+test "each entry of a circle is unread, and one that only leads to it isn't" {
+  document = `{"$defs":{"In":{"$ref":"#/$defs/A"},"A":{"allOf":[{"$ref":"#/$defs/B"}]},`
+    + `"B":{"anyOf":[{"type":"null"},{"$ref":"#/$defs/A"}]}},"$ref":"#"}`
+  expect lines_of(document, "R") == [
+    "distinct R = any",
+    "In = A",
+    "distinct A = any",
+    "distinct B = any",
+    "R is unread, because of /$ref",
+    "A is unread, because of /$defs/A/allOf/0/$ref",
+    "B is unread, because of /$defs/B/anyOf/1/$ref",
+  ]
+}
+
+test "an unread entry breaks a circle" {
+  expect lines_of(`{"$defs":{"A":{"$ref":"#/$defs/B"},"B":{"$ref":"#/$defs/A","not":{}}}}`)
+    == ["A = B", "distinct B = any", "B is unread, because of /$defs/B/not"]
+}
