@@ -50,12 +50,14 @@ pub fn read_document(text: Str, root_name: Str?) -> Imported fails DocumentError
   holders = holders_in(root)
   entries = entries_of(root, root_name, holders)
   members = Set<Text>.of(holders.map(holder => holder.member))
-  var reader = Reader.new(members, Map<Text, Text>.of(entries, it => (it.pointer, it.name)))
+  names = Map<Text, Text>.of(entries, entry => (entry.pointer, entry.name))
+  has_half_pair = json.has_lone_surrogate(text)
+  var reader = Reader.new(members, names, has_half_pair)
   var readings = entries.map(entry => reading_of(edit reader, entry))
 
   // `Schema.new` would refuse a circle. With no names to refer to, its entries stop at their
   // `$ref`.
-  var nameless = Reader.new(members, Map())
+  var nameless = Reader.new(members, Map(), has_half_pair)
   for at, circle in circles_in(entries, readings) {
     if circle is not none { readings[at] = reading_of(edit nameless, entries[at]) }
   }

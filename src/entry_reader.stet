@@ -31,12 +31,18 @@ pub type Reader {
   holders: Set<Text>,
   // The name of the entry at each pointer that a `$ref` may have.
   names: Map<Text, Text>,
+  // Whether the document has half of a surrogate pair anywhere.
+  has_half_pair: Bool,
   // Where the schema that's being read is.
   pointer: Text = "",
 }
 
-pub fn Reader.new(take holders: Set<Text>, take names: Map<Text, Text>) -> Reader {
-  Reader { holders, names }
+pub fn Reader.new(
+  take holders: Set<Text>,
+  take names: Map<Text, Text>,
+  has_half_pair: Bool,
+) -> Reader {
+  Reader { holders, names, has_half_pair }
 }
 
 pub fn Reader.read_entry(edit self, pointer: Str, schema: Node) -> Type fails Stop {
@@ -47,6 +53,9 @@ pub fn Reader.read_entry(edit self, pointer: Str, schema: Node) -> Type fails St
 }
 
 fn Reader.stop_at(self, keyword: Str) -> Stop { Stop { pointer: @pointer + step(keyword) } }
+
+// Every half of a surrogate pair is read as U+FFFD, so two strings that differ could look alike.
+fn Reader.may_be_garbled(self, text: Str) -> Bool { @has_half_pair and text.contains("\u{fffd}") }
 
 // Reads a schema that's some steps below the current one.
 fn Reader.read_below(edit self, steps: Str, schema: Node) -> Type fails Stop {
@@ -81,7 +90,8 @@ fn Reader.read_schema(edit self, schema: Node) -> Type fails Stop {
 }
 
 fn Reader.entry_named_by(self, reference: Node) -> Text? {
-  @names.get(try fragment_of(try reference.as_text()))
+  fragment = try fragment_of(try reference.as_text())
+  if @may_be_garbled(fragment) { none } else { @names.get(fragment) }
 }
 
 fn Reader.read_any_of(edit self, members: Node) -> Type fails Stop {
@@ -164,7 +174,7 @@ fn Reader.values_of(self, keywords: Keywords, keyword: Str) -> Set<Text?> fails 
   items: List<Node> = if keyword == "enum" { items_of(written) } else { [written] }
   for item in items {
     match item.value() {
-      :text(text) => values.add(some(text))
+      :text(text) if not @may_be_garbled(text) => values.add(some(text))
       :null => values.add(none)
       else => fail @stop_at(keyword)
     }
@@ -179,6 +189,7 @@ fn Reader.read_typed(edit self, keywords: Keywords) -> Type fails Stop {
   for keyword, written in keywords {
     if is_structural(keyword, kind) { continue }
     value = limit_value(keyword, kind, written) else fail @stop_at(keyword)
+    if value is :text(text) and @may_be_garbled(text) { fail @stop_at(keyword) }
     limits.push(Limit { name: keyword, value })
   }
 
@@ -247,7 +258,7 @@ fn Reader.read_object(edit self, keywords: Keywords) -> Type fails Stop {
   if keywords.get("properties") is some(properties) {
     members = properties.as_object() else fail @stop_at("properties")
     for Member { name, value } in members {
-      if not names.add(name) { fail @stop_at("properties") }
+      if not names.add(name) or @may_be_garbled(name) { fail @stop_at("properties") }
       holds = @read_below("/properties{step(name)}", value)
       fields.push(Field { name, holds, is_optional: not required.has(name) })
     }

@@ -1,6 +1,6 @@
 // What each keyword of JSON Schema is read as.
 
-import dupetypes { Imported, read_json_schema }
+import dupetypes { Imported, Unread, read_json_schema }
 
 // Reads a schema as the entry A. Returns its type, or else where in it the reading stopped.
 fn reading(schema: Str) -> Text {
@@ -181,4 +181,18 @@ test "a limit of the wrong kind stops the reading" {
 
 test "so does a limit on an enum, which would otherwise be merged with one that lacks it" {
   expect reading(`{"type":"string","enum":["a","bb"],"maxLength":1}`) == "stops at /maxLength"
+}
+
+test "half of a surrogate pair stops the reading, since all of them would read alike" {
+  expect reading(`{"enum":["a","\ud800"]}`) == "stops at /enum"
+  expect reading(`{"const":"a\udc00"}`) == "stops at /const"
+  expect reading(`{"type":"string","pattern":"[\ud800-\udbff]"}`) == "stops at /pattern"
+  expect reading(`{"type":"object","properties":{"\ud800":true}}`) == "stops at /properties"
+  expect read_json_schema(`{"$defs":{"\ud800":true,"A":{"$ref":"#/$defs/%EF%BF%BD"}}}`).unread
+    is [Unread { pointer: "/$defs/A/$ref", .. }]
+}
+
+test "but a whole pair doesn't, and nor does a half that's ignored" {
+  expect reading(`{"enum":["\ud83d\ude00","\ufffd"]}`) == "enum \{ \"\u{1f600}\", \"\u{fffd}\" }"
+  expect reading(`{"const":"a","description":"cut off \ud83d"}`) == `enum { a }`
 }
