@@ -3,6 +3,7 @@
 import graph
 import json { Doc, Member, Members, Node }
 import scan { ParseError }
+import ./dangling { find_dangling }
 import ./entry_reader { Reader, Stop }
 import ./linker { wrapped_name }
 import ./parser
@@ -23,6 +24,8 @@ pub type DocumentError =
   | not_json(ParseError)
   // This says which of the json module's limits the text is over.
   | too_large(Text)
+  // This has the JSON pointer of a `$ref` that points at nothing.
+  | dangling_ref(Text)
   // This has the JSON pointer of the second entry that has some name.
   | name_taken(Text)
 
@@ -31,6 +34,7 @@ pub DocumentError is Shown {
     match self {
       :not_json(error) => "{error}"
       :too_large(reason) => "the text {reason}"
+      :dangling_ref(at) => "the reference at {at} points at nothing in the document"
       :name_taken(at) => "the entry at {at} has the name of an earlier one"
     }
   }
@@ -46,6 +50,9 @@ data Holder { member: Str, pointer: Text, entries: Members }
 
 pub fn read_document(text: Str, root_name: Str?) -> Imported fails DocumentError {
   parsed = parse_json(text)
+  tree = parsed.tree() catch e { panic("a whole document was parsed, but it {e}") }
+  if find_dangling(tree) is some(at) { fail DocumentError.dangling_ref(at) }
+
   root = parsed.root()
   holders = holders_in(root)
   entries = entries_of(root, root_name, holders)

@@ -20,10 +20,10 @@ const annotations: List<Text> = [
   "$comment", "$schema",
 ]
 
+pub fn is_annotation(keyword: Str) -> Bool { annotations.has(keyword) or keyword.starts_with("x-") }
+
 fn is_ignored(keyword: Str, value: Node) -> Bool {
-  annotations.has(keyword)
-    or keyword.starts_with("x-")
-    or (keyword == "nullable" and value.as_bool() == false)
+  is_annotation(keyword) or (keyword == "nullable" and value.as_bool() == false)
 }
 
 pub type Reader {

@@ -1,6 +1,6 @@
 // Where a `$ref` may lead, and what happens when it leads elsewhere.
 
-import dupetypes { Schema, read_json_schema, with_prefix }
+import dupetypes { DocumentError, Schema, read_json_schema, with_prefix }
 import ./documents { lines_of }
 
 test "a JSON Schema's root merges with an OpenAPI schema of its shape" {
@@ -118,4 +118,63 @@ test "each entry of a circle is unread, and one that only leads to it isn't" {
 test "an unread entry breaks a circle" {
   expect lines_of(`{"$defs":{"A":{"$ref":"#/$defs/B"},"B":{"$ref":"#/$defs/A","not":{}}}}`)
     == ["A = B", "distinct B = any", "B is unread, because of /$defs/B/not"]
+}
+
+test "a reference to nothing fails the call, which says where it is" {
+  expect read_json_schema(`{"$defs":{"A":{"$ref":"#/$defs/B"}}}`) fails :dangling_ref(
+    "/$defs/A/$ref"
+  )
+  expect DocumentError.dangling_ref("/$defs/A/$ref").text()
+    == "the reference at /$defs/A/$ref points at nothing in the document"
+}
+
+test "a pointer has to lead somewhere at every step" {
+  document = `{"list":[null,{"":0}],"$defs":{"a/b":true},"$ref":"#`
+  for target in ["", "/list/0", "/list/1/", "/$defs/a~1b", "/$ref"] {
+    expect read_json_schema(document + target + `"}`).unread.is_empty()
+  }
+
+  for target in [
+    "/", "/list/2", "/list/01", "/list/-0", "/list/-", "/list/0/a", "/$defs/a/b", "/$defs/a%2Fb",
+    "list",
+  ] {
+    expect read_json_schema(document + target + `"}`) fails :dangling_ref("/$ref")
+  }
+}
+
+test "it fails even where nothing is read, and under a name that's like an ignored keyword" {
+  (document, pointer) = each(
+    (`{"$defs":{"A":{"oneOf":[true,@]}}}`, "/$defs/A/oneOf/1"),
+    (`{"$defs":{"A":{"not":{},"items":@}}}`, "/$defs/A/items"),
+    (`{"$defs":{"title":{"properties":{"x-a":@}}}}`, "/$defs/title/properties/x-a"),
+    (`{"properties":{"properties":@}}`, "/properties/properties"),
+    (`{"components":{"schemas":{"enum":@}}}`, "/components/schemas/enum"),
+    (`{"paths":{"/a":{"get":{"responses":{"default":@}}}}}`, "/paths/~1a/get/responses/default"),
+    (`{"paths":{"/a":{"parameters":[@]}}}`, "/paths/~1a/parameters/0"),
+  )
+
+  expect read_json_schema(document.replace("@", `{"$ref":"#/no"}`)) fails :dangling_ref(
+    "{pointer}/$ref"
+  )
+}
+
+test "what only looks like a reference doesn't" {
+  keyword = each("default", "example", "examples", "x-a")
+  data = `"` + keyword + `":[{"$ref":"#/no"}]`
+  expect stop_in(`{"type":"object","properties":{"$ref":true,"properties":{` + data + "}}}") == ""
+  expect stop_in(`{"const":{"$ref":"#/no"}}`) == "/$defs/A/const"
+  expect stop_in(`{"enum":[{"$ref":"#/no"}]}`) == "/$defs/A/enum"
+  expect stop_in(`{"$ref":"other.json#/no"}`) == "/$defs/A/$ref"
+}
+
+test "a reference may point at an anchor, or into a part that has its own id" {
+  anchor = each(`"$anchor":"a"`, `"$dynamicAnchor":"a"`, `"$id":"#a"`)
+  expect stop_in(`{"allOf":[{"$ref":"#a","items":{` + anchor + "}}]}") == "/$defs/A/allOf/0/items"
+
+  own = `"$defs":{"C":true},"items":{"$ref":"#/$defs/C"}}`
+  expect stop_in(`{"$id":"a.json",` + own) == "/$defs/A/$id"
+  expect stop_in(`{"$id":"#a",` + own) fails :dangling_ref("/$defs/A/items/$ref")
+
+  // This B is A's own, if it's anything, so A mustn't be read as a list of the document's.
+  expect stop_in(`{"type":"array","items":{"$ref":"#/$defs/B"},"$id":"a.json"}`) == "/$defs/A/$id"
 }
