@@ -96,14 +96,15 @@ fn Reader.entry_named_by(self, reference: Node) -> Text? {
 
 fn Reader.read_any_of(edit self, members: Node) -> Type fails Stop {
   [first, second] = items_of(members) else fail @stop_at("anyOf")
-  null_at = if second.at("type").as_text() == "null" { 1 } else { 0 }
-  (null, other) = if null_at == 1 { (second, first) } else { (first, second) }
-  if null.at("type").as_text() != "null"
-      or @read_below("/anyOf/{null_at}", null) is not :primitive(:null) {
-    fail @stop_at("anyOf")
-  }
+  one = @read_below("/anyOf/0", first)
+  other = @read_below("/anyOf/1", second)
+  if is_type_null(second, other) { return :nullable(one) }
+  if is_type_null(first, one) { return :nullable(other) }
+  fail @stop_at("anyOf")
+}
 
-  :nullable(@read_below("/anyOf/{1 - null_at}", other))
+fn is_type_null(schema: Node, read_as: Type) -> Bool {
+  schema.at("type").as_text() == "null" and read_as is :primitive(:null)
 }
 
 fn items_of(list: Node) -> List<Node> { (list.as_list() else json.no_items).list() }

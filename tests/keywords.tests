@@ -92,6 +92,7 @@ test "there are three ways to make a type nullable" {
   ) == "?text"
   expect reading(`{"type":["null","array"],"items":{"type":["integer"]}}`) == "?[int]"
   expect reading(`{"anyOf":[{"type":["string","null"]},{"type":"null"}]}`) == "??text"
+  expect reading(`{"anyOf":[{"type":"null"},{"type":"null","enum":["a"]}]}`) == `?enum {}`
   expect reading(each(`{"type":"null","nullable":true}`, `{"type":["null"]}`)) == "null"
 }
 
