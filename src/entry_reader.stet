@@ -61,6 +61,8 @@ fn Reader.may_be_garbled(self, text: Str) -> Bool { @has_half_pair and text.cont
 fn Reader.read_below(edit self, steps: Str, schema: Node) -> Type fails Stop {
   size = @pointer.size
   @pointer.add(steps)
+
+  // allow(may-not-terminate): each call goes deeper into the text, which has at most 10,000 levels.
   found = @read_schema(schema)
   @pointer.truncate(size)
   found
