@@ -55,6 +55,6 @@
 - Half of a surrogate pair would be read as U+FFFD. So in a document that has one, an entry is unread if
   a field's name, a choice, a limit or a `$ref` has either. In a description, it does no harm.
 - A `$ref` inside `const`, `enum` or an ignored keyword is data, and may point at nothing. One below an
-  `$id` may point into that part of the document.
+  `$id` may point into that part of the document. A `%` that isn't an escape stands for itself.
 - An entry that repeats a keyword or a property is unread. A repeat in what's ignored does no harm.
 - The call fails on text that the json module can't read: over 1 GiB, or over 10,000 levels deep.

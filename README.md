@@ -30,11 +30,67 @@ fn main() {
 demo/main.stet gathers two services' schemas from files. To build it, run
 `stet build demo/main.stet -o tmp/demo`.
 
+## Reading JSON Schema and OpenAPI
+`read_json_schema` turns such a document, in JSON, into definitions that you can prefix, gather and merge.
+
+```stet
+import local/dupetypes { Schema, read_json_schema, with_prefix }
+
+fn main() {
+  shop = read_json_schema(`{"type":"array","items":{"type":"string","format":"uuid"}}`, "Cart")
+  api = read_json_schema(
+    `{"openapi":"3.1.0","components":{"schemas":{`
+      + `"Ids":{"type":"array","items":{"$ref":"#/components/schemas/Id"}},`
+      + `"Id":{"type":"string","format":"uuid"},`
+      + `"Key":{"oneOf":[{"type":"string"},{"type":"integer"}]}}}}`
+  )
+
+  for entry in shop.unread + api.unread {
+    Console.print("{entry}")  // Key is unread, because of /components/schemas/Key/oneOf
+  }
+
+  schema = Schema.new(with_prefix("shop.", shop.definitions) + with_prefix("api.", api.definitions))
+  Console.print("{schema.definitions[0]}")  // shop.Cart = [text<format: "uuid">]
+  Console.print(schema.merge().renames["api.Ids"])  // shop.Cart
+}
+```
+
+Each entry of `$defs`, `definitions` or `components.schemas` becomes a definition named by its key, in
+the document's order. If you name the root, it's the first entry, and `#` refers to it. Keywords mean
+what they do in JSON Schema 2020-12, except that `1.0` isn't an integer.
+
+| In the document | It's read as |
+|-|-|
+| `true`, `{}` | `any` |
+| `type` null, boolean, string, number or integer | `null`, `bool`, `text`, `number` or `int` |
+| `enum` or `const` of strings, and perhaps null | `enum { a }` or `?enum { a }`, less what any `type` rules out |
+| `type` array, with `items` | `[T]`, or `[any]` by default |
+| `type` object, with `properties`, `required` names among those, and `additionalProperties` | A record. It's closed if `additionalProperties` is false, and has `*: any` by default |
+| `type` listing one type and null, `nullable: true` beside `type`, or `anyOf` one schema and `{"type":"null"}` | `?T` |
+| `$ref` to an entry, or `allOf` with one member, each standing alone | That entry's name, or that member |
+| `format`, `pattern`, `minLength`, `maxLength` | Limits on a string |
+| `format`, `minimum`, `maximum`, `exclusiveMinimum`, `exclusiveMaximum`, `multipleOf` | Limits on a number or an integer |
+| `minItems`, `maxItems`, `uniqueItems` | Limits on an array |
+
+These are ignored: `title`, `description`, `default`, `example`, `examples`, `deprecated`, `readOnly`,
+`writeOnly`, `$comment`, `$schema`, `nullable: false`, any keyword that begins `x-`, and the root's `$id`
+and the members that hold its entries.
+
+An entry that holds anything else, such as `oneOf`, a reference to another file or `properties` without
+`type`, is unread. It becomes `distinct Name = any`, so it accepts every value, and only a bare
+reference to it is ever merged with it. Entries that refer to it are still read. `unread` lists each
+one's `name`, with the JSON `pointer` of a keyword that stopped it. NOTES.md has the odd cases.
+
+The call fails with a `DocumentError`, which says where, if the text isn't JSON, if a `$ref` that begins
+with `#` points at nothing in the document, or if two entries have one name. It also fails on text
+that's over 1 GiB, or over 10,000 levels deep.
+
 ## Calls
 | Call | What it does |
 |-|-|
 | `parse(text)` | Reads a whole schema. Printing a schema gives such text. |
 | `parse_definitions(text)` | Reads definitions that may refer to others. You can also build a `Definition` as data (src/syntax.stet). |
+| `read_json_schema(text, root_name)` | Reads a JSON Schema or OpenAPI document into `definitions`, and lists the `unread` entries. `root_name` is optional. |
 | `with_prefix(prefix, definitions)` | Renames one service's types, so that they don't clash with another's. |
 | `Schema.new(definitions)` | Checks the definitions, and works out their shapes. |
 | `schema.definitions`, `schema.has(name)` | Say what it defines. |
@@ -45,9 +101,9 @@ demo/main.stet gathers two services' schemas from files. To build it, run
 | `schema.accepts(name, value)` | Says whether a `json.Tree` is a value of the type. |
 
 Bad text fails with a `ParseError`, which has a line and a column. A `SchemaError` means a name that's
-undefined or defined twice, a member or a limit that's listed twice, a circle such as `A = ?A`, or a definition
-that's nested more than 1000 levels deep. Asking about a name that the schema lacks fails with
-`UnknownType`.
+undefined or defined twice, a member or a limit that's listed twice, a circle such as `A = ?A`, or a
+definition that's nested more than 1000 levels deep. Asking about a name that the schema lacks fails
+with `UnknownType`.
 
 ## Types
 A definition is `Name = type`, or `distinct Name = type`. A comment starts with `#`. A name is made of
@@ -78,14 +134,15 @@ number or boolean. They're part of a type's shape, in any order, and numbers are
 `1` isn't `1.0`. **Checking a value ignores limits:** `text<maxLength: 1>` accepts `"abc"`.
 
 ## What's proved
-The proofs start from a list of `Definition`s, so they don't cover reading or printing text. They're
-about calls that return, and don't rule out a panic. The claims are in dupetypes.stet, proved.stet and
-src/proofs/dupetypes.stet.
+The proofs start from a list of `Definition`s, so they don't cover reading or printing text, or reading
+a document. They're about calls that return, and don't rule out a panic. The claims are in
+dupetypes.stet, proved.stet and src/proofs/dupetypes.stet.
 
-- **A schema means what was written.** Its graph keeps each name, optional mark, distinct mark and
-  reference of its definitions, with the members sorted by name (src/spelling.stet). Below, two types
-  have one shape if they unroll from there into the same tree (src/sameness.stet).
-- **`accepts` follows the table above,** for every definition and JSON value (src/meaning.stet).
+- **A schema means what was written.** Its graph keeps each name, optional mark, distinct mark, `*`,
+  limit and reference of its definitions, with the members and limits sorted by name, and `{ *: T }` as
+  a map (src/spelling.stet). Below, two types have one shape if they unroll from there into the same
+  tree (src/sameness.stet).
+- **`accepts` follows the table of types,** for every definition and JSON value (src/meaning.stet).
 - **No duplicate is missed.** Types of one shape are in one group of `duplicates`, get one name from
   `merge`, and have no `difference`. No name is listed twice.
 
@@ -107,6 +164,9 @@ code that proposes those answers isn't proved to pass. A wrong answer would pani
 ## What's only tested
 These are tested by examples, and on random schemas, mostly against slow, plain models (tests/):
 - Reading and printing text, and `with_prefix`.
+- All of `read_json_schema`, including its two rules. Entries that accept different values in their
+  documents are never merged. A type that reaches no limit and no unread entry accepts exactly the values
+  that its entry does, and any other accepts at least those.
 - That valid definitions are accepted, that invalid ones get the right error, and that no call panics.
   The exception is data that's built in code, far deeper than text or JSON can be read. At a million
   levels, a value overflows the stack in `accepts`, and a bare `Definition` can when it's printed or
@@ -117,7 +177,7 @@ These are tested by examples, and on random schemas, mostly against slow, plain 
 - That a path is a shortest one, how it's printed, and the words that describe its end.
 
 The speed below isn't proved either. Some tests are large enough to fail if finding shapes, `difference`
-or `accepts` turns quadratic. test/large.stet prints its times without judging them.
+or `accepts` turns quadratic. The scripts in test/ print their times without judging them.
 
 ## Speed
 Finding the shapes takes O(m log m) time for m fields and other parts, by Hopcroft's algorithm.
@@ -125,3 +185,5 @@ test/large.stet reads and merges 200,000 definitions in 0.2 to 0.7 s, or in abou
 million tangled fields. A canonical text includes every shape that its type reaches, so it's only made
 when you ask. To compare types within one schema, `duplicates` is much cheaper. `accepts` does only
 a few lookups for each part of the value, however large the schema is.
+
+test/large_documents.stet reads documents of 200,000 entries in about 0.4 s for 7 MB, or 1.1 s for 32 MB.
