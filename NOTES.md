@@ -1,13 +1,10 @@
 # Notes
 
 ## Open questions
-- **What if two entries have one name?** `$defs` and `definitions` may both have an `A`, or the root
-  may be given an entry's name. They can't both be named by their key, and a reference could then
-  mean either. So the call fails, and points at the second. Renaming it would save the document.
-- **Should a `$ref` to nothing fail the call if no entry that's read holds it?** It does, even in an
-  unread entry or in OpenAPI's `paths`, since the ticket makes no exception.
-- **Should OpenAPI 3.0's `exclusiveMinimum: true` be read?** JSON Schema 2020-12 wants a number there.
-  It's kept as a limit, as written, and so is `exclusiveMaximum: true`.
+- **What if I prefer an alias of a distinct type?** With `Uid = UserId` and `distinct UserId = int`,
+  the ticket would keep `Uid`, but rule 2 says that `UserId` keeps its name, and keeping both would
+  leave a duplicate. So `UserId` is kept, wherever `Uid` is in the list, and the call doesn't fail.
+  The same goes for a bare reference to an unread entry, which is a distinct type too.
 
 ## Rules that must always hold
 1. Merging never changes which values a type accepts.
@@ -20,11 +17,20 @@
 6. Two entries that accept different values in their documents are never merged.
 7. A type that's read from a document, and reaches no limit and no unread entry, accepts exactly the
    values that its entry does. Any other accepts at least those.
+8. Whatever names I prefer, every old name leads to a type that accepts the same values as before.
+9. The names that I prefer never change which definitions are merged with each other, and no duplicate
+   is left.
 
 ## Other rules
-- Of a group, the merge keeps the first definition that isn't a bare alias such as `A = B`. It keeps
-  the order of definitions and of fields, and changes only the references.
-- An alias of a distinct type is merged into that type. A distinct type's own references are rewritten.
+- Of a group, the merge keeps the name that comes earliest in my list of preferred names. If none is
+  listed, it keeps the first definition that isn't a bare alias such as `A = B`. What's kept stays at
+  its own place, with its own body and order of fields, and only its references change.
+- A preferred alias stays at its own place too. It takes the body of its group's first definition that
+  isn't an alias, even if it names another, or another is listed after it.
+- A list with a name that the schema lacks fails with `UnknownType`, which gives the first such name.
+  A merge with no list can't fail.
+- An alias of a distinct type is merged into that type, even if it's preferred. A distinct type's own
+  references are rewritten.
 - A type that's written inline stays inline, even if some definition has its shape.
 - Shapes are compared, and not sets of values. `?null` and `null` accept the same values, and so do
   `??int` and `?int`, but they aren't merged.
@@ -56,5 +62,9 @@
   a field's name, a choice, a limit or a `$ref` has either. In a description, it does no harm.
 - A `$ref` inside `const`, `enum` or an ignored keyword is data, and may point at nothing. One below an
   `$id` may point into that part of the document. A `%` that isn't an escape stands for itself.
+- A `$ref` to nothing fails the call even in an unread entry, or in OpenAPI's `paths`.
+- Two entries have one name if `$defs` and `definitions` both have an `A`, or the root is given an
+  entry's name. The call then fails, and points at the second.
+- OpenAPI 3.0's `exclusiveMinimum: true` is kept as a limit, as written, and so is `exclusiveMaximum: true`.
 - An entry that repeats a keyword or a property is unread. A repeat in what's ignored does no harm.
 - The call fails on text that the json module can't read: over 1 GiB, or over 10,000 levels deep.
