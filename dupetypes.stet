@@ -223,7 +223,20 @@ pub spec fn Schema.differ_at(self, left: Str, right: Str, path: [Step]) -> Bool 
 pub data Merged { schema: Schema, renames: Map<Text, Text> }
 
 // Keeps one definition of each shape, and points all references at it.
-pub fn Schema.merge(self) -> Merged {
+pub fn Schema.merge(self) -> Merged { @merge_with([]) }
+
+// Merges the same definitions as `merge`, but of each group keeps the name that comes earliest in
+// `preferred`, if any does. A distinct type keeps its name even if an alias of it is preferred.
+pub fn Schema.merge_preferring(self, preferred: [Text]) -> Merged fails UnknownType {
+  for name in preferred {
+    if not @has(name) { fail UnknownType { name } }
+  }
+
+  @merge_with(preferred)
+}
+
+fn Schema.merge_with(self, preferred: [Text]) -> Merged {
+  proved require every name in preferred { @has(name) }
   claim merge_check.keeps_values(@linked, result.renames, result.schema.linked)
 
   // Every old name leads to a type of its own shape.
@@ -300,7 +313,8 @@ pub fn Schema.merge(self) -> Merged {
     }
   }
 
-  renames = @kept_names()
+  originals = @originals()
+  renames = @kept_names(preferred, originals)
   var kept = List<Definition>()
   for definition in @definitions {
     invariant every left in kept {
@@ -310,7 +324,9 @@ pub fn Schema.merge(self) -> Merged {
     }
 
     if renames[definition.name] == definition.name {
-      kept.push(renaming.renamed(definition, renames))
+      // An alias can't keep its own body, since it would come to refer to itself.
+      source = if definition.is_alias() { originals[@shape_of(definition)] } else { definition }
+      kept.push(renaming.renamed(Definition { ..definition, body: source.body }, renames))
     }
   }
 
@@ -322,12 +338,33 @@ pub fn Schema.merge(self) -> Merged {
   Merged { schema, renames }
 }
 
-// The first definition that spells a shape out is kept. An alias isn't, since it would come to
-// refer to itself.
-fn Schema.kept_names(self) -> Map<Text, Text> {
+// Returns the first definition that spells each shape out, as an alias doesn't.
+fn Schema.originals(self) -> Map<Size, read Definition> {
+  claim every shape, original in result {
+    @definitions.has(original) and not original.is_alias() and @shape_of(original) == shape
+  }
+
+  var originals = Map<Size, read Definition>()
+  for definition in @definitions {
+    if not definition.is_alias() {
+      _ = originals.get_or_insert(@shape_of(definition), definition)
+    }
+  }
+
+  originals
+}
+
+// Each shape keeps the first of its names that's preferred, or else the name of its original.
+fn Schema.kept_names(
+  self,
+  preferred: [Text],
+  originals: Map<Size, read Definition>,
+) -> Map<Text, Text> {
   claim every definition in @definitions {
     result.get(definition.name) is some(name) and any keeper in @definitions {
-      keeper.name == name and not keeper.is_alias() and @is_like(definition.name, self, name)
+      keeper.name == name
+        and (not keeper.is_alias() or (preferred.has(name) and not definition.is_distinct))
+        and @is_like(definition.name, self, name)
     }
   }
 
@@ -339,26 +376,18 @@ fn Schema.kept_names(self) -> Map<Text, Text> {
 
   claim every name, _ in result { @has(name) }
 
-  var keepers = Map<Size, Str>()
-  for definition in @definitions {
-    invariant every shape, name in keepers {
-      any keeper in @definitions {
-        keeper.name == name and not keeper.is_alias() and @shape_of(keeper) == shape
-      }
-    }
+  var favorites = Map<Size, Str>()
+  for name in preferred {
+    shape = @shapes.shape_of[@linked.roots[name]]
 
-    if not definition.is_alias() {
-      _ = keepers.get_or_insert(@shape_of(definition), definition.name)
-    }
+    // A distinct type's name is part of its shape, so no alias can take its place.
+    if not originals[shape].is_distinct { _ = favorites.get_or_insert(shape, name) }
   }
 
   var renames = Map<Text, Text>()
-  for done, definition in @definitions {
-    invariant every earlier in @definitions[..done] {
-      keepers.get(@shape_of(earlier)) is some(name) and renames.get(earlier.name) == name
-    }
-
-    renames[definition.name] = keepers[@shape_of(definition)]
+  for definition in @definitions {
+    shape = @shape_of(definition)
+    renames[definition.name] = favorites.get(shape) else originals[shape].name
   }
 
   renames
