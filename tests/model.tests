@@ -155,3 +155,24 @@ pub fn depth_of_difference(definitions: [Definition], left: Str, right: Str) -> 
 pub fn is_same_shape(definitions: [Definition], left: Str, right: Str) -> Bool {
   depth_of_difference(definitions, left, right) is none
 }
+
+// Returns the definitions that a merge leaves, and its renaming table.
+pub fn merged(definitions: [Definition], preferred: [Text]) -> (List<Definition>, Map<Text, Text>) {
+  var table = Map<Text, Text>(), kept = List<Definition>()
+  for definition in definitions {
+    group = definitions.filter(it => is_same_shape(definitions, it.name, definition.name))
+    first = group.first_where(it => it.is_distinct or it.body is not :named(_))
+      else panic("an alias leads to a type that's spelled out")
+
+    listed = preferred.filter(name => group.any(it => it.name == name))
+    marked = group.filter(it => it.is_distinct).map(it => it.name)
+    name = (marked + listed + [first.name])[0]
+    table[definition.name] = name
+    if name == definition.name {
+      is_alias = definition.body is :named(_) and not definition.is_distinct
+      kept.push(if is_alias { Definition { name, body: first.body } } else { definition })
+    }
+  }
+
+  (kept.map(it => renamed(it, table)), table)
+}
