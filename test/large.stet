@@ -56,6 +56,21 @@ fn check(title: Str, count: Size, kept: Size, body: fn(Str, Int) -> Text) {
   verify((schema.difference("a0", "b1") is none) == (kept == 1), "{title}: a wrong difference")
   verify(not schema.accepts("a0", json.Tree.bool(true)), "{title}: a bool was accepted")
   Console.print("{title}: read and merged in {merging}, and done in {Clock.monotonic() - start}")
+
+  check_preferring(title, schema, kept)
+}
+
+// Lists b0, which may be an alias, and then every name from last to first, so no a is kept.
+fn check_preferring(title: Str, schema: dupetypes.Schema, kept: Size) {
+  preferred: List<Text> = ["b0"] + schema.definitions.map(it => it.name).reversed()
+  start = Clock.monotonic()
+  merged = schema.merge_preferring(preferred)
+  merging = Clock.monotonic() - start
+
+  verify(merged.schema.definitions.size == kept, "{title}: the list changed how many were kept")
+  verify(merged.renames["a0"] == "b0", "{title}: the first in the list wasn't kept")
+  verify(merged.renames.all((_, name) => name.starts_with("b")), "{title}: a later name was kept")
+  Console.print("{title}: merged with a list of every name in {merging}")
 }
 
 fn verify(holds: Bool, complaint: Str) {
