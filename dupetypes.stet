@@ -340,9 +340,7 @@ fn Schema.merge_with(self, preferred: [Text]) -> Merged {
 
 // Returns the first definition that spells each shape out, as an alias doesn't.
 fn Schema.originals(self) -> Map<Size, read Definition> {
-  claim every shape, original in result {
-    @definitions.has(original) and not original.is_alias() and @shape_of(original) == shape
-  }
+  claim @are_originals(result)
 
   var originals = Map<Size, read Definition>()
   for definition in @definitions {
@@ -354,12 +352,22 @@ fn Schema.originals(self) -> Map<Size, read Definition> {
   originals
 }
 
+spec fn Schema.are_originals(self, originals: Map<Size, read Definition>) -> Bool {
+  every shape, original in originals {
+    not original.is_alias()
+      and @linked.roots.get(original.name) is some(root)
+      and @shapes.shape_of.get(root) == shape
+      and any definition in @definitions { definition == original }
+  }
+}
+
 // Each shape keeps the first of its names that's preferred, or else the name of its original.
 fn Schema.kept_names(
   self,
   preferred: [Text],
   originals: Map<Size, read Definition>,
 ) -> Map<Text, Text> {
+  proved require @are_originals(originals)
   claim every definition in @definitions {
     result.get(definition.name) is some(name) and any keeper in @definitions {
       keeper.name == name
@@ -378,6 +386,14 @@ fn Schema.kept_names(
 
   var favorites = Map<Size, Str>()
   for name in preferred {
+    invariant every shape, favorite in favorites {
+      preferred.has(favorite)
+        and @linked.roots.get(favorite) is some(root)
+        and @shapes.shape_of[root] == shape
+        and originals.get(shape) is some(original)
+        and not original.is_distinct
+    }
+
     shape = @shapes.shape_of[@linked.roots[name]]
 
     // A distinct type's name is part of its shape, so no alias can take its place.
@@ -385,7 +401,12 @@ fn Schema.kept_names(
   }
 
   var renames = Map<Text, Text>()
-  for definition in @definitions {
+  for done, definition in @definitions {
+    invariant every earlier in @definitions[..done] {
+      originals.get(@shape_of(earlier)) is some(original)
+        and renames.get(earlier.name) == (favorites.get(@shape_of(earlier)) else original.name)
+    }
+
     shape = @shape_of(definition)
     renames[definition.name] = favorites.get(shape) else originals[shape].name
   }
