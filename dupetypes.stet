@@ -228,13 +228,27 @@ pub fn Schema.merge(self) -> Merged { @merge_with([]) }
 // Merges the same definitions as `merge`, but of each group keeps the name that comes earliest in
 // `preferred`, if any does. A distinct type keeps its name even if an alias of it is preferred.
 pub fn Schema.merge_preferring(self, preferred: [Text]) -> Merged fails UnknownType {
-  for name in preferred {
-    if not @has(name) { fail UnknownType { name } }
-  }
-
+  @check_known(preferred)
   @merge_with(preferred)
 }
 
+fn Schema.check_known(self, names: [Text]) fails UnknownType {
+  claim succeeds == every name in names { @has(name) }
+
+  // The error gives the first name that the schema lacks.
+  claim every at, name in names {
+    if not @has(name) and every earlier in names[..at] { @has(earlier) } {
+      fails UnknownType { name: unknown } and unknown == name
+    }
+  }
+
+  for name in names {
+    if not @has(name) { fail UnknownType { name } }
+  }
+}
+
+// A caller's proof sees these claims through `merge` and `merge_preferring`, so long as those two
+// have none of their own.
 fn Schema.merge_with(self, preferred: [Text]) -> Merged {
   proved require every name in preferred { @has(name) }
   claim merge_check.keeps_values(@linked, result.renames, result.schema.linked)
@@ -313,6 +327,8 @@ fn Schema.merge_with(self, preferred: [Text]) -> Merged {
     }
   }
 
+  claim @keeps_earliest(preferred, result.renames)
+
   originals = @originals()
   renames = @kept_names(preferred, originals)
   var kept = List<Definition>()
@@ -336,6 +352,15 @@ fn Schema.merge_with(self, preferred: [Text]) -> Merged {
   }
 
   Merged { schema, renames }
+}
+
+// Whether each listed name stays, unless it has the shape of an earlier one or of a distinct type.
+spec fn Schema.keeps_earliest(self, preferred: [Text], renames: Map<Text, Text>) -> Bool {
+  every at, name in preferred {
+    renames.get(name) == name
+      or any earlier in preferred[..at] { @is_like(earlier, self, name) }
+      or any marked in @definitions { marked.is_distinct and @is_like(marked.name, self, name) }
+  }
 }
 
 // Returns the first definition that spells each shape out, as an alias doesn't.
@@ -383,35 +408,64 @@ fn Schema.kept_names(
   }
 
   claim every name, _ in result { @has(name) }
+  claim @keeps_earliest(preferred, result)
 
-  var favorites = Map<Size, Str>()
-  for name in preferred {
-    invariant every shape, favorite in favorites {
-      preferred.has(favorite)
-        and @linked.roots.get(favorite) is some(root)
-        and @shapes.shape_of[root] == shape
-        and originals.get(shape) is some(original)
-        and not original.is_distinct
-    }
-
-    shape = @shapes.shape_of[@linked.roots[name]]
-
-    // A distinct type's name is part of its shape, so no alias can take its place.
-    if not originals[shape].is_distinct { _ = favorites.get_or_insert(shape, name) }
-  }
-
+  favorites = @favorites(preferred)
   var renames = Map<Text, Text>()
   for done, definition in @definitions {
     invariant every earlier in @definitions[..done] {
       originals.get(@shape_of(earlier)) is some(original)
-        and renames.get(earlier.name) == (favorites.get(@shape_of(earlier)) else original.name)
+        and renames.get(earlier.name) == kept_name(original, favorites.get(@shape_of(earlier)))
     }
 
     shape = @shape_of(definition)
-    renames[definition.name] = favorites.get(shape) else originals[shape].name
+    renames[definition.name] = kept_name(originals[shape], favorites.get(shape))
+  }
+
+  prove every name in preferred {
+    originals.get(@shape_named(name)) is some(original)
+      and renames.get(name) == kept_name(original, favorites.get(@shape_named(name)))
+      and @is_like(original.name, self, name)
   }
 
   renames
+}
+
+// A distinct type's name is part of its shape, so no alias can take its place.
+fn kept_name(original: Definition, favorite: Str?) -> Str {
+  if original.is_distinct { original.name } else { favorite else original.name }
+}
+
+// Returns the name that's listed first for each shape, if any is.
+fn Schema.favorites(self, preferred: [Text]) -> Map<Size, Str> {
+  claim every shape, favorite in result {
+    preferred.has(favorite) and @has(favorite) and @shape_named(favorite) == shape
+  }
+
+  claim every at, name in preferred {
+    @has(name)
+      and (result.get(@shape_named(name)) == name
+        or any earlier in preferred[..at] { @is_like(earlier, self, name) })
+  }
+
+  var favorites = Map<Size, Str>()
+  for done, name in preferred {
+    invariant every shape, favorite in favorites {
+      any at in 0..done { preferred[at] == favorite }
+        and @has(favorite)
+        and @shape_named(favorite) == shape
+    }
+
+    invariant every at, listed in preferred[..done] {
+      @has(listed)
+        and (favorites.get(@shape_named(listed)) == listed
+          or any earlier in preferred[..at] { @is_like(earlier, self, listed) })
+    }
+
+    _ = favorites.get_or_insert(@shapes.shape_of[@linked.roots[name]], name)
+  }
+
+  favorites
 }
 
 fn Schema.shape_of(self, definition: Definition) -> Size {
