@@ -30,6 +30,35 @@ fn main() {
 demo/main.stet gathers two services' schemas from files. To build it, run
 `stet build demo/main.stet -o tmp/demo`.
 
+## Choosing which names are kept
+`merge` keeps the first of each group of duplicates that isn't a bare alias. To choose for yourself, give
+`merge_preferring` a list of names, most wanted first.
+
+```stet
+import local/dupetypes
+
+fn main() {
+  schema = dupetypes.parse("""
+    orders.Billing = \{ city: text, zip: int }
+    orders.Order = \{ to: orders.Billing }
+    common.Address = \{ zip: int, city: text }
+    """)
+
+  merged = schema.merge_preferring(["common.Address"])
+  Console.print("{merged.schema.definitions[0]}")  // orders.Order = { to: common.Address }
+  Console.print("{merged.schema.definitions[1]}")  // common.Address = { zip: int, city: text }
+  Console.print(merged.renames["orders.Billing"])  // common.Address
+}
+```
+
+- Each group keeps the name that comes earliest in the list. A group with no listed name is merged as
+  `merge` does it. The list never changes which definitions are merged with each other.
+- The kept definition stays at its own place, with its own body and order of fields. A bare alias such as
+  `A = B` takes the body of the definition that `merge` would keep. References are rewritten in both.
+- **A distinct type keeps its name even if you prefer an alias of it.** So does an unread entry (below).
+- Names include any prefix. If the schema lacks one, the call fails with an `UnknownType` that gives the
+  first such name.
+
 ## Reading JSON Schema and OpenAPI
 `read_json_schema` turns such a document, in JSON, into definitions that you can prefix, gather and merge.
 
@@ -96,6 +125,7 @@ that's over 1 GiB, or over 10,000 levels deep.
 | `schema.definitions`, `schema.has(name)` | Say what it defines. |
 | `schema.duplicates()` | Lists the groups of names that have one shape. |
 | `schema.merge()` | Returns a `schema` with one definition of each shape, and `renames`, which has every old name. |
+| `schema.merge_preferring(names)` | Does the same, but keeps the earliest of `names` in each group. |
 | `schema.canonical_text(name)` | Returns text that's equal for equal shapes, even in different schemas. It parses as a schema whose first definition is that type. |
 | `schema.difference(left, right)` | Returns a shortest `path` to where two types differ, and what each has there. It's none if they have one shape. |
 | `schema.accepts(name, value)` | Says whether a `json.Tree` is a value of the type. |
@@ -136,7 +166,8 @@ number or boolean. They're part of a type's shape, in any order, and numbers are
 ## What's proved
 The proofs start from a list of `Definition`s, so they don't cover reading or printing text, or reading
 a document. They're about calls that return, and don't rule out a panic. The claims are in
-dupetypes.stet, proved.stet and src/proofs/dupetypes.stet.
+dupetypes.stet, proved.stet and src/proofs/dupetypes.stet. What they say of merging holds for `merge`,
+and for `merge_preferring` with any list.
 
 - **A schema means what was written.** Its graph keeps each name, optional mark, distinct mark, `*`,
   limit and reference of its definitions, with the members and limits sorted by name, and `{ *: T }` as
@@ -155,6 +186,9 @@ code that proposes those answers isn't proved to pass. A wrong answer would pani
 - **Only types of one shape are grouped or merged,** and after a merge no two definitions have one shape.
 - **A distinct type keeps its name and its mark.** Only a bare alias is ever merged with it. Two types
   aren't merged if a path leads to it in one, and to something else in the other.
+- **A group keeps the name that comes earliest in your list,** unless it has a distinct type. No list
+  changes which names are merged with each other. The call fails just when the list has a name that the
+  schema lacks, and gives the first.
 - **Types of one shape get the same canonical text,** even in different schemas.
 - **Types of different shapes get different canonical definitions,** even in different schemas. That
   those are then printed as different texts is only tested.
@@ -172,7 +206,8 @@ These are tested by examples, and on random schemas, mostly against slow, plain 
   levels, a value overflows the stack in `accepts`, and a bare `Definition` can when it's printed or
   given a prefix.
 - That other type names, another order of members or unrolled recursion lead to the same tree.
-- Which of a group's names a merge keeps, and the order of definitions, fields and groups.
+- Which name a merge keeps of a group with no listed name, how the kept body is written, and the order
+  of definitions, fields and groups.
 - The layout of canonical text, and that it reads back as the same type.
 - That a path is a shortest one, how it's printed, and the words that describe its end.
 
@@ -182,8 +217,9 @@ or `accepts` turns quadratic. The scripts in test/ print their times without jud
 ## Speed
 Finding the shapes takes O(m log m) time for m fields and other parts, by Hopcroft's algorithm.
 test/large.stet reads and merges 200,000 definitions in 0.2 to 0.7 s, or in about 3.5 s if they have 1.2
-million tangled fields. A canonical text includes every shape that its type reaches, so it's only made
-when you ask. To compare types within one schema, `duplicates` is much cheaper. `accepts` does only
-a few lookups for each part of the value, however large the schema is.
+million tangled fields. Merging one again, with a list of all its names, takes 0.1 to 0.9 s.
+A canonical text includes every shape that its type reaches, so it's only made when you ask. To compare
+types within one schema, `duplicates` is much cheaper. `accepts` does only a few lookups for each part
+of the value, however large the schema is.
 
 test/large_documents.stet reads documents of 200,000 entries in about 0.4 s for 7 MB, or 1.1 s for 32 MB.
