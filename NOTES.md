@@ -22,15 +22,11 @@
    is left.
 
 ## Other rules
-- Of a group, the merge keeps the name that comes earliest in my list of preferred names. If none is
-  listed, it keeps the first definition that isn't a bare alias such as `A = B`. What's kept stays at
-  its own place, with its own body and order of fields, and only its references change.
-- A preferred alias stays at its own place too. It takes the body of its group's first definition that
-  isn't an alias, even if it names another, or another is listed after it.
-- A list with a name that the schema lacks fails with `UnknownType`, which gives the first such name.
-  A merge with no list can't fail.
-- An alias of a distinct type is merged into that type, even if it's preferred. A distinct type's own
-  references are rewritten.
+- A preferred alias takes the body of its group's first definition that isn't an alias, even if it
+  names another, or another is listed after it.
+- A name that's listed twice counts where it first appears. Listing one with no duplicate changes nothing.
+- A merge with no list can't fail, so its callers have no failure to handle.
+- An alias of a distinct type is merged into that type. A distinct type's own references are rewritten.
 - A type that's written inline stays inline, even if some definition has its shape.
 - Shapes are compared, and not sets of values. `?null` and `null` accept the same values, and so do
   `??int` and `?int`, but they aren't merged.
