@@ -165,35 +165,39 @@ number or boolean. They're part of a type's shape, in any order, and numbers are
 
 ## What's proved
 The proofs start from a list of `Definition`s, so they don't cover reading or printing text, or reading
-a document. They're about calls that return, and don't rule out a panic. The claims are in
-dupetypes.stet, proved.stet and src/proofs/dupetypes.stet. What they say of merging holds for `merge`,
-and for `merge_preferring` with any list.
+a document. They're about calls that return, and don't rule out a panic. What they say of merging holds
+for `merge`, and for `merge_preferring` with any list.
 
-- **A schema means what was written.** Its graph keeps each name, optional mark, distinct mark, `*`,
-  limit and reference of its definitions, with the members and limits sorted by name, and `{ *: T }` as
-  a map (src/spelling.stet). Below, two types have one shape if they unroll from there into the same
-  tree (src/sameness.stet).
-- **`accepts` follows the table of types,** for every definition and JSON value (src/meaning.stet).
+They know an unread entry only as `distinct Name = any`. So if two documents each have an unread `Pay`,
+and you give them no prefixes, **the two get the same canonical text, whatever the documents say of them.**
+
+- **Shapes are compared on all that you wrote:** each field, case, choice, limit, optional mark, `*` and
+  distinct type. The order of fields, cases, choices and limits is left out.
+- **`accepts` follows the table of types,** for every definition and JSON value.
 - **No duplicate is missed.** Types of one shape are in one group of `duplicates`, get one name from
-  `merge`, and have no `difference`. No name is listed twice.
+  `merge`, and have no `difference`. `duplicates` lists no name twice.
 
-The next ones also rest on checks that run on every call, in linear time: that no group holds two
-shapes, that a merge's new types have the old ones' shapes, and that a path ends at a difference. The
-code that proposes those answers isn't proved to pass. A wrong answer would panic, and not be returned.
+The rules below also rest on checks that run on every call, in linear time: that no group holds two
+shapes, that a merge keeps each type's shape, and that a path ends at a difference. It isn't proved that
+those checks always pass. If one failed, the call would panic, and not return a wrong answer.
 
 - **Merging never changes which values a type accepts.** Every old name leads to a type in the merged
   schema that has its shape, and for which `accepts` gives the same answer on every JSON value.
 - **Only types of one shape are grouped or merged,** and after a merge no two definitions have one shape.
-- **A distinct type keeps its name and its mark.** Only a bare alias is ever merged with it. Two types
-  aren't merged if a path leads to it in one, and to something else in the other.
-- **A group keeps the name that comes earliest in your list,** unless it has a distinct type. No list
-  changes which names are merged with each other. The call fails just when the list has a name that the
-  schema lacks, and gives the first.
+- **A distinct type keeps its name, and stays distinct.** Only a bare alias is ever merged with it. Two
+  types aren't merged if one uses it where the other doesn't.
+- **A group keeps the name that comes earliest in your list,** unless one of the group is a distinct type
+  or an unread entry. No list changes which names are merged with each other.
+- **A list with an unknown name fails the call,** and the error gives the first such name. That no other
+  list fails is only tested.
 - **Types of one shape get the same canonical text,** even in different schemas.
-- **Types of different shapes get different canonical definitions,** even in different schemas. That
-  those are then printed as different texts is only tested.
+- **Types of different shapes get different canonical text,** even in different schemas. It's proved that
+  the definitions to be printed differ. That printing keeps them apart is only tested.
 - **`difference` returns a path for any two types of different shapes.** It can be followed in both
   types, and they differ at its end. If it returns none, the two accept the same values.
+
+The claims are in dupetypes.stet, proved.stet and src/proofs/dupetypes.stet. Their terms are defined in
+src/spelling.stet, src/sameness.stet and src/meaning.stet.
 
 ## What's only tested
 These are tested by examples, and on random schemas, mostly against slow, plain models (tests/):
@@ -205,7 +209,7 @@ These are tested by examples, and on random schemas, mostly against slow, plain 
   The exception is data that's built in code, far deeper than text or JSON can be read. At a million
   levels, a value overflows the stack in `accepts`, and a bare `Definition` can when it's printed or
   given a prefix.
-- That other type names, another order of members or unrolled recursion lead to the same tree.
+- That other type names, another order of members or unrolled recursion leave a type's shape the same.
 - Which name a merge keeps of a group with no listed name, how the kept body is written, and the order
   of definitions, fields and groups.
 - The layout of canonical text, and that it reads back as the same type.
