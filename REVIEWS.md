@@ -61,3 +61,42 @@ README.md said that `merge_preferring` is proved to fail "just when" a name is u
 that claim. In a scratch copy, I made the call also refuse a list that begins with one name twice, and
 every claim was still proved. README.md now lists that half as tested. It also says that the proofs see an
 unread entry only by its name.
+
+## 2027-01-07, of 9d24cdb
+I found no new bug. The code hasn't changed since the review above, so its three bugs are still open.
+
+### What I tried
+I called the package from a separate program, which added it by `stet add`.
+- 1,964 real documents, mostly AWS's CloudFormation and SAM schemas, with the JSON Schema and OpenAPI
+  metaschemas. I read each with and without a root name, and compared every entry with a reader of my own.
+  Four fail the call (below). In the rest, the readers differed only on an entry that refers to itself,
+  which NOTES.md rightly has as unread. None was a service's own OpenAPI document.
+- 25,361 of those entries in one schema. They merged into 10,208, in just the groups that I got by unfolding
+  their JSON. The schema read back from its text, a second merge changed nothing, and preferring every
+  name in reverse order changed no canonical text.
+- 584 strings of surrogate halves, backslashes and U+FFFD, and about 70 odd documents and texts by hand,
+  with their errors' lines and columns. I also ran README.md's three examples and the demo.
+- Eleven kinds of nesting, at and over the limit of 1000 levels, both in `main` and in two tasks at once.
+- 35 large inputs, such as 200,000 types that differ only in a limit, or 200,000 fields that are 990 levels
+  down. Reading, printing and merging one several times took under 5 s in all.
+
+I didn't try a JavaScript or browser build, whose stack is much smaller.
+
+### For the owner to decide
+These follow README.md or NOTES.md, but could hurt a user. I saw each one.
+- **Should a slightly misspelled `$ref` cost the whole document?** Three of AWS SAM's schemas write
+  `#definitions/B`, with no first slash, and cfn-lint's schema for state machines writes `#/` for the root.
+  Strictly, those point at nothing, so the call fails and gives no entry. To see it, read
+  `{"definitions":{"A":{"$ref":"#definitions/B"},"B":true}}`.
+- **Should `nullable: true` count in OpenAPI 3.1?** That version dropped the keyword, so there
+  `{"type":"string","nullable":true}` refuses null. It's still read as `?text`, and merged with
+  `{"type":["string","null"]}`, which accepts null. That's the table in README.md against rule 6 of NOTES.md.
+- **Should the wrong kind of file be read without a word?** With no root name, `[]`, `3` and
+  `{"$defs":[{"type":"string"}]}` each succeed, with no definitions and nothing in `unread`. So a service
+  can drop out of a gathered schema unnoticed.
+- **Should a `$ref` to a missing OpenAPI example fail the call?** In `paths`,
+  `"examples":{"e":{"$ref":"#/components/examples/No"}}` is a real reference, but it's taken for data, and
+  passes. No type is affected.
+
+One blemish: a syntax error in a document of several lines gives its place twice, as in "has a syntax
+error at line 3, column 1, on line 3, column 1".
