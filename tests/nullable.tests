@@ -1,0 +1,89 @@
+// What `nullable` and `x-nullable` mean, in each kind of document.
+
+import dupetypes { Schema, read_json_schema }
+import ./documents { lines_of }
+
+fn schema_of(document: Str) -> Schema { Schema.new(read_json_schema(document).definitions) }
+
+test "x-nullable is another spelling of nullable" {
+  document = `{"swagger":"2.0","definitions":{"Nick":{"type":"string","x-nullable":true},`
+    + `"Name":{"type":"string"},"Code":{"type":"string","x-nullable":false,"x-db":true},`
+    + `"Alias":{"$ref":"#/definitions/Name","x-nullable":true}}}`
+  expect lines_of(document) == [
+    "Nick = ?text",
+    "Name = text",
+    "Code = text",
+    "distinct Alias = any",
+    "Alias is unread, because of /definitions/Alias/x-nullable",
+  ]
+
+  schema = schema_of(document)
+  expect schema.duplicates() == [["Name", "Code"]]
+  expect schema.accepts("Nick", :null) and not schema.accepts("Name", :null)
+}
+
+const components = `"components":{"schemas":{"A":{"type":"string","nullable":true},`
+  + `"B":{"type":["string","null"]},"C":{"type":["string","null"],"nullable":true},`
+  + `"D":{"type":"array","items":{"type":"string","x-nullable":true}},`
+  + `"E":{"type":"string","nullable":false}}}`
+
+test "from OpenAPI 3.1 on, nullable stops the reading unless the type allows null" {
+  version =
+    each(`"3.1.0"`, `"3.1"`, "3.1", `"3.1-rc0"`, `"3.2.0"`, `"3.10.0"`, `"4.0.0"`, "4", `"10.0"`)
+  openapi = `"openapi":` + version
+  older = `"openapi":"3.0.3"`
+  document = each(
+    "\{{openapi},{components}}",
+    "\{{components},{openapi}}",
+    "\{{openapi},{components},{older}}",
+    "\{{older},{components},{openapi}}",
+  )
+
+  expect lines_of(document) == [
+    "distinct A = any",
+    "B = ?text",
+    "C = ?text",
+    "distinct D = any",
+    "E = text",
+    "A is unread, because of /components/schemas/A/nullable",
+    "D is unread, because of /components/schemas/D/items/x-nullable",
+  ]
+
+  expect schema_of(document).duplicates() == [["B", "C"]]
+}
+
+test "in any other document, it adds null" {
+  header = each(
+    `"openapi":"3.0.3"`,
+    `"openapi":"3.0.10"`,
+    `"openapi":3.0`,
+    `"openapi":"3"`,
+    `"openapi":"2.9"`,
+    `"openapi":null`,
+    `"info":{"openapi":"3.1.0","version":"3.1.0"}`,
+  )
+
+  document = "\{{header},{components}}"
+  expect lines_of(document) == ["A = ?text", "B = ?text", "C = ?text", "D = [?text]", "E = text"]
+  expect schema_of(document).duplicates() == [["A", "B", "C"]]
+}
+
+test "a schema that says both that it's nullable and that it isn't is unread" {
+  expect lines_of(
+    `{"$defs":{"A":{"type":"string","nullable":true,"x-nullable":true},`
+      + `"B":{"type":"string","nullable":false,"x-nullable":true},`
+      + `"C":{"type":"string","nullable":false,"nullable":true},`
+      + `"D":{"type":"string","nullable":true,"nullable":false},`
+      + `"E":{"type":"string","nullable":false,"nullable":false}}}`
+  )
+    == [
+      "A = ?text",
+      "distinct B = any",
+      "distinct C = any",
+      "distinct D = any",
+      "E = text",
+      "B is unread, because of /$defs/B/x-nullable",
+      "C is unread, because of /$defs/C/nullable",
+      "D is unread, because of /$defs/D/nullable",
+    ]
+}
