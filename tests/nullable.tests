@@ -87,3 +87,26 @@ test "a schema that says both that it's nullable and that it isn't is unread" {
       "D is unread, because of /$defs/D/nullable",
     ]
 }
+
+data Mark { is_extension: Bool, value: Bool }
+type Marks = List<Mark> where it.size <= 4
+
+fn Mark.member(self) -> Text {
+  "\"{if @is_extension { "x-nullable" } else { "nullable" }}\":{@value}"
+}
+
+test "an entry is only read if it's right about null, whichever mark is believed" (marks: Marks) {
+  (kinds, lists_null) = each((`"string"`, false), (`["array","null"]`, true), (`"null"`, true))
+  version = each("3.0.3", "3.1.0")
+  entry = ["\"type\":{kinds}"] + marks.map(mark => mark.member())
+  imported =
+    read_json_schema(`{"openapi":"` + version + `","$defs":{"A":{` + entry.join(",") + "}}}")
+  if not imported.unread.is_empty() {
+    expect marks.any(mark => mark.value)
+    return
+  }
+
+  accepts_null = Schema.new(imported.definitions).accepts("A", :null)
+  for mark in marks { expect accepts_null == (lists_null or mark.value) }
+  if marks.is_empty() or version == "3.1.0" { expect accepts_null == lists_null }
+}

@@ -110,7 +110,11 @@ fn Author.typed(edit self, kinds: [Str]) -> Map<Text, Text> {
 
   var keywords = Map<Text, Text>()
   keywords["type"] = form.replace("@", kind)
-  if @rng.chance(0.2) { keywords["nullable"] = @pick(["true", "false"]) }
+  is_nullable = @pick(["true", "false"])
+  for spelling in ["nullable", "x-nullable"] {
+    if @rng.chance(0.2) { keywords[spelling] = is_nullable }
+  }
+
   keywords
 }
 
@@ -122,6 +126,23 @@ fn document(seed: u64, oddness: F64, has_circles: Bool = false) -> Text {
   }
 
   `{"$defs":` + author.object(entries) + "}"
+}
+
+// Returns a document that may say which version of OpenAPI it's in.
+fn versioned_document(seed: u64, oddness: F64) -> Tree {
+  var root = tree(document(seed, oddness))
+  if seed % 3 > 0 {
+    _ = root.put("openapi", :text(if seed % 3 == 1 { "3.1.0" } else { "3.0.3" }))
+  }
+
+  root
+}
+
+// An author who writes `nullable` in OpenAPI 3.1 may mean what it did before, or nothing. The rules
+// have to hold either way.
+fn as_meant(take root: Tree, means_nullable: Bool) -> Tree {
+  if means_nullable { _ = root.remove("openapi") }
+  root
 }
 
 // Returns small values of every kind, alone and in each place that a schema may speak of.
@@ -171,10 +192,10 @@ fn is_exact(definitions: [Definition], name: Str) -> Bool {
 }
 
 test "a type accepts its entry's values, and no others if all of it was read" (seed: u64) {
-  text = document(seed, each(0.0, 0.2))
-  root = tree(text)
+  written = versioned_document(seed, each(0.0, 0.2))
+  root = as_meant(written, each(false, true))
   values = small_values()
-  schema = Schema.new(read_json_schema(text).definitions)
+  schema = Schema.new(read_json_schema(written.json()).definitions)
   for Definition { name, .. } in schema.definitions {
     entry = member(member(root, "$defs"), name)
     must_be_exact = is_exact(schema.definitions, name)
@@ -186,11 +207,13 @@ test "a type accepts its entry's values, and no others if all of it was read" (s
 }
 
 test "entries that accept different values are never merged" (seed: u64) {
-  roots = [tree(document(seed, 0.2)), tree(document(seed +% 1, each(0.0, 0.2)))]
+  documents = [versioned_document(seed, 0.2), versioned_document(seed +% 1, each(0.0, 0.2))]
+  means_nullable = each(false, true)
   values = small_values()
   var gathered = List<Definition>(), answers = Map<Text, List<Bool>>()
-  for at, root in roots {
-    definitions = read_json_schema(root.json()).definitions
+  for at, written in documents {
+    root = as_meant(written, means_nullable)
+    definitions = read_json_schema(written.json()).definitions
     gathered.extend(dupetypes.with_prefix("{at}.", definitions))
     for Definition { name, .. } in definitions {
       entry = member(member(root, "$defs"), name)

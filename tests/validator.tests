@@ -1,5 +1,6 @@
-// A slow, plain validator for JSON Schema 2020-12, with OpenAPI's `nullable`, in which 1.0 isn't an
-// integer. It knows the keywords that random documents have, and calls none of the package's code.
+// A slow, plain validator for JSON Schema 2020-12, in which 1.0 isn't an integer. `nullable` and
+// `x-nullable` add null to a type, except in OpenAPI 3.1. It knows the keywords that random
+// documents have, and calls none of the package's code.
 
 import json { Tree }
 
@@ -12,7 +13,7 @@ fn passes(root: Tree, schema: Tree, keyword: Str, value: Tree) -> Bool {
   given = member(schema, keyword)
   listed = schema.list_at(keyword) else []
   match keyword {
-    "type" => (value is :null and schema.get("nullable") is some(:bool(true)))
+    "type" => (value is :null and adds_null(root, schema))
       or has_type(value, given)
       or listed.any(name => has_type(value, name))
     "enum" => listed.has(value)
@@ -38,9 +39,14 @@ fn passes(root: Tree, schema: Tree, keyword: Str, value: Tree) -> Bool {
     "maxLength" => if value is :text(text) { text.size <= number(given) } else { true }
     "minItems" => if value is :list(items) { items.size >= number(given) } else { true }
     "minimum" => if value.as_float() is some(it) { it >= F64(number(given)) } else { true }
-    "title" | "nullable" => true
+    "title" | "nullable" | "x-nullable" => true
     else => panic("{keyword} isn't known")
   }
+}
+
+fn adds_null(root: Tree, schema: Tree) -> Bool {
+  root.at("openapi").as_text() != "3.1.0"
+    and (schema.at("nullable").as_bool() == true or schema.at("x-nullable").as_bool() == true)
 }
 
 fn has_type(value: Tree, name: Tree) -> Bool {
