@@ -20,6 +20,7 @@
 8. Whatever names I prefer, every old name leads to a type that accepts the same values as before.
 9. The names that I prefer never change which definitions are merged with each other, and no duplicate
    is left.
+10. An entry that allows null is never merged with one that refuses it.
 
 ## Other rules
 - A preferred alias takes the body of its group's first definition that isn't an alias, even if it
@@ -62,5 +63,8 @@
 - Two entries have one name if `$defs` and `definitions` both have an `A`, or the root is given an
   entry's name. The call then fails, and points at the second.
 - OpenAPI 3.0's `exclusiveMinimum: true` is kept as a limit, as written, and so is `exclusiveMaximum: true`.
-- An entry that repeats a keyword or a property is unread. A repeat in what's ignored does no harm.
+- An entry that repeats a keyword or a property is unread. A repeat in what's ignored does no harm, so
+  `nullable: false` may come twice, but not beside `nullable: true`.
+- `openapi` may be a string or a number, and only its major and minor numbers count. If it's repeated,
+  the document is 3.1 or later if any copy says so.
 - The call fails on text that the json module can't read: over 1 GiB, or over 10,000 levels deep.

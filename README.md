@@ -102,8 +102,14 @@ what they do in JSON Schema 2020-12, except that `1.0` isn't an integer.
 | `minItems`, `maxItems`, `uniqueItems` | Limits on an array |
 
 These are ignored: `title`, `description`, `default`, `example`, `examples`, `deprecated`, `readOnly`,
-`writeOnly`, `$comment`, `$schema`, `nullable: false`, any keyword that begins `x-`, and the root's `$id`
-and the members that hold its entries.
+`writeOnly`, `$comment`, `$schema`, `nullable: false`, any keyword that begins `x-` other than
+`x-nullable`, and the root's `$id` and the members that hold its entries.
+
+- **`x-nullable` is another spelling of `nullable`,** in any document. Where a schema has both, they count
+  as one if they agree, and otherwise the entry is unread.
+- **OpenAPI 3.1 dropped `nullable`,** so nobody can tell what its author meant. In a document whose
+  `openapi` is 3.1 or later, either spelling, when true, leaves the entry unread, unless the `type` beside
+  it already allows null.
 
 An entry that holds anything else, such as `oneOf`, a reference to another file or `properties` without
 `type`, is unread. It becomes `distinct Name = any`, so it accepts every value, and only a bare

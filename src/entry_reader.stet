@@ -20,10 +20,15 @@ const annotations: List<Text> = [
   "$comment", "$schema",
 ]
 
-pub fn is_annotation(keyword: Str) -> Bool { annotations.has(keyword) or keyword.starts_with("x-") }
+// Swagger 2.0 has only the second.
+const nullable_spellings: List<Text> = ["nullable", "x-nullable"]
+
+pub fn is_annotation(keyword: Str) -> Bool {
+  annotations.has(keyword) or (keyword.starts_with("x-") and not nullable_spellings.has(keyword))
+}
 
 fn is_ignored(keyword: Str, value: Node) -> Bool {
-  is_annotation(keyword) or (keyword == "nullable" and value.as_bool() == false)
+  is_annotation(keyword) or (nullable_spellings.has(keyword) and value.as_bool() == false)
 }
 
 pub type Reader {
@@ -33,6 +38,8 @@ pub type Reader {
   names: Map<Text, Text>,
   // Whether the document has half of a surrogate pair anywhere.
   has_half_pair: Bool,
+  // Whether the document is in a version of OpenAPI that no longer has `nullable`.
+  lacks_nullable: Bool,
   // Where the schema that's being read is.
   pointer: Text = "",
 }
@@ -41,8 +48,9 @@ pub fn Reader.new(
   take holders: Set<Text>,
   take names: Map<Text, Text>,
   has_half_pair: Bool,
+  lacks_nullable: Bool,
 ) -> Reader {
-  Reader { holders, names, has_half_pair }
+  Reader { holders, names, has_half_pair, lacks_nullable }
 }
 
 pub fn Reader.read_entry(edit self, pointer: Str, schema: Node) -> Type fails Stop {
@@ -118,9 +126,15 @@ fn Reader.keywords_of(self, schema: Node) -> Keywords fails Stop {
   if schema.as_bool() == true { return keywords }
 
   members = schema.as_object() else fail Stop { pointer: @pointer }
+  var is_nullable: Bool? = none
   for Member { name, value } in members {
     if @pointer.is_empty() and (name == "$id" or @holders.has(name)) { continue }
     if keywords.has(name) { fail @stop_at(name) }
+    if nullable_spellings.has(name) {
+      if is_nullable is not none and is_nullable != value.as_bool() { fail @stop_at(name) }
+      is_nullable = value.as_bool()
+    }
+
     if not is_ignored(name, value) { keywords[name] = value }
   }
 
@@ -129,14 +143,28 @@ fn Reader.keywords_of(self, schema: Node) -> Keywords fails Stop {
 
 // Returns what `type` names, and whether null is added to that.
 fn Reader.declared_type(self, keywords: Keywords) -> (Kind, Bool) fails Stop {
-  is_nullable = keywords.has("nullable")
-  if is_nullable and keywords["nullable"].as_bool() != true { fail @stop_at("nullable") }
+  for keyword in nullable_spellings {
+    if keywords.get(keyword) is some(value) and value.as_bool() != true { fail @stop_at(keyword) }
+  }
 
+  (kind, lists_null) = @written_type(keywords)
+  if lists_null or kind is :null { return (kind, lists_null) }
+
+  spelling =
+    nullable_spellings.first_where(keyword => keywords.has(keyword)) else return (kind, false)
+
+  // The author may have meant what it used to mean, but a validator would ignore it.
+  if @lacks_nullable { fail @stop_at(spelling) }
+  (kind, true)
+}
+
+// Returns what `type` names, and whether it lists null beside that.
+fn Reader.written_type(self, keywords: Keywords) -> (Kind, Bool) fails Stop {
   written = keywords["type"]
   names: List<Node> = if written.as_list() is none { [written] } else { items_of(written) }
   kinds = names.map(name => kind_named(name))
   match kinds {
-    [some(kind)] => (kind, is_nullable and kind is not :null)
+    [some(kind)] => (kind, false)
     [some(kind), some(:null)] if kind is not :null => (kind, true)
     [some(:null), some(kind)] if kind is not :null => (kind, true)
     else => fail @stop_at("type")
@@ -158,8 +186,8 @@ fn Reader.read_enum(self, keywords: Keywords) -> Type fails Stop {
   }
 
   for keyword, _ in keywords {
-    is_read =
-      keyword is "enum" | "const" | "type" or (keyword == "nullable" and keywords.has("type"))
+    is_read = keyword is "enum" | "const" | "type"
+      or (nullable_spellings.has(keyword) and keywords.has("type"))
     if not is_read { fail @stop_at(keyword) }
   }
 
@@ -216,10 +244,10 @@ fn kind_named(name: Node) -> Kind? { Kind.from_name(try name.as_text()) }
 
 fn is_structural(keyword: Str, kind: Kind) -> Bool {
   match keyword {
-    "type" | "nullable" => true
+    "type" => true
     "items" => kind is :array
     "properties" | "required" | "additionalProperties" => kind is :object
-    else => false
+    else => nullable_spellings.has(keyword)
   }
 }
 
