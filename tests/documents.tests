@@ -9,6 +9,11 @@ pub fn lines_of(document: Str, root_name: Str? = none) -> List<Text> {
   Schema.new(definitions).definitions.map(it => it.text()) + unread.map(it => it.text())
 }
 
+pub fn failure_of(document: Str) -> DocumentError {
+  _ = read_json_schema(document) catch e { return e }
+  panic("the document was read")
+}
+
 test "an entry becomes a definition, and a property may be named like an ignored keyword" {
   document = `{"$defs":{"Pet":{"type":"object","description":"A pet","required":["id"],`
     + `"properties":{"id":{"type":"integer"},"title":{"type":"array","items":{"type":"string"}}}}}}`

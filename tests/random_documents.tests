@@ -118,7 +118,7 @@ fn Author.typed(edit self, kinds: [Str]) -> Map<Text, Text> {
   keywords
 }
 
-fn document(seed: u64, oddness: F64, has_circles: Bool = false) -> Text {
+pub fn document(seed: u64, oddness: F64, has_circles: Bool = false) -> Text {
   var author = Author { rng: random.new(seed), oddness }, entries = Map<Text, Text>()
   for at in 0..entry_count {
     depth = author.rng.below(3)
