@@ -21,6 +21,8 @@
 9. The names that I prefer never change which definitions are merged with each other, and no duplicate
    is left.
 10. An entry that allows null is never merged with one that refuses it.
+11. When reading a document succeeds, every entry of it has become a definition, and every reference
+    that was read leads to the entry that it names.
 
 ## Other rules
 - A preferred alias takes the body of its group's first definition that isn't an alias, even if it
@@ -59,7 +61,8 @@
   a field's name, a choice, a limit or a `$ref` has either. In a description, it does no harm.
 - A `$ref` inside `const`, `enum` or an ignored keyword is data, and may point at nothing. One below an
   `$id` may point into that part of the document. A `%` that isn't an escape stands for itself.
-- A `$ref` to nothing fails the call even in an unread entry, or in OpenAPI's `paths`.
+- A `$ref` to nothing fails the call even in an unread entry, or in OpenAPI's `paths`. That holds in every
+  copy of any repeated member, and a `$ref` may point into any copy.
 - Two entries have one name if `$defs` and `definitions` both have an `A`, or the root is given an
   entry's name. The call then fails, and points at the second.
 - OpenAPI 3.0's `exclusiveMinimum: true` is kept as a limit, as written, and so is `exclusiveMaximum: true`.

@@ -86,7 +86,8 @@ fn main() {
 
 Each entry of `$defs`, `definitions` or `components.schemas` becomes a definition named by its key, in
 the document's order. If you name the root, it's the first entry, and `#` refers to it. Keywords mean
-what they do in JSON Schema 2020-12, except that `1.0` isn't an integer.
+what they do in JSON Schema 2020-12, except that `1.0` isn't an integer. If a document repeats `$defs`,
+`definitions`, `components` or its `schemas`, every copy counts, and a reference may point into any.
 
 | In the document | It's read as |
 |-|-|

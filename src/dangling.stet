@@ -1,8 +1,8 @@
 // Finds a `$ref` that begins with #, and points at nothing in its document.
 
-import json { Tree }
+import json { Member, Members, Node }
 import ./entry_reader { is_annotation }
-import ./pointer { fragment_of, leads_anywhere, step }
+import ./pointer { Place, Places, fragment_of }
 
 // These hold schemas or other parts of an API under names of the author's choice. There, `default`
 // or `$ref` is just a name.
@@ -13,67 +13,66 @@ const name_tables: List<Text> = [
 ]
 
 // Returns the pointer of the first such `$ref`.
-pub fn find_dangling(root: Tree) -> Text? {
-  var anchors = Set<Text>()
-  _ = find_object(root, root, (object, _) => {
-    for keyword in ["$anchor", "$dynamicAnchor"] {
-      if text_at(object, keyword) is some(anchor) { anchors.add(anchor) }
-    }
-
-    // Before 2019, this was how an anchor was written.
-    if text_at(object, "$id") is some(id) and fragment_of(id) is some(anchor) {
-      anchors.add(anchor)
-    }
-
-    false
-  })
-
-  steps = try find_object(root, root, (object, resource) => {
-    reference = text_at(object, "$ref") else return false
-    fragment = fragment_of(reference) else return false
-    not (anchors.has(fragment)
-      or leads_anywhere(fragment, root)
-      or leads_anywhere(fragment, resource))
-  })
-
-  steps.reversed().join("") + "/$ref"
-}
-
-fn text_at(object: read Tree, name: Str) -> Str? { (try object.get(name)).as_text() }
-
-// Returns the steps to the first object that passes a test, last step first. The test is also given
-// the nearest part of the document that has an `$id` of its own, which a # there stands for.
-fn find_object(
-  value: Tree,
-  resource: Tree,
-  passes: fn(Tree, Tree) -> Bool,
-  has_names: Bool = false,
-) -> List<Text>? {
-  match value {
-    :list(items) => for index, item in items {
-      if find_object(item, resource, passes) is some(steps) { return then_step(steps, "{index}") }
-    }
-    :object(members) => {
-      has_id = text_at(value, "$id") is some(id) and not id.starts_with("#")
-      base = if has_id { value } else { resource }
-      if not has_names and passes(value, base) { return [] }
-
-      for at, name in members.names {
-        is_data = is_annotation(name) or name is "const" | "enum"
-        if is_data and not has_names { continue }
-        if find_object(members.values[at], base, passes, not has_names and name_tables.has(name))
-            is some(steps) {
-          return then_step(steps, name)
-        }
-      }
-    }
-    :null | :bool(_) | :number(_) | :text(_) => {}
+pub fn find_dangling(root: Node) -> Text? {
+  var survey = Survey { places: Places.new() }
+  survey.visit(root, :root, :root)
+  for Reference { fragment, object, resource } in survey.references {
+    has_target = survey.anchors.has(fragment)
+      or survey.places.leads_anywhere(fragment, :root)
+      or survey.places.leads_anywhere(fragment, resource)
+    if not has_target { return survey.places.pointer_to(object) + "/$ref" }
   }
 
   none
 }
 
-fn then_step(take steps: List<Text>, name: Str) -> List<Text> {
-  steps.push(step(name))
-  steps
+// `resource` is the nearest part of the document that has an `$id` of its own, which a # there
+// stands for.
+data Reference { fragment: Text, object: Place, resource: Place }
+
+// A document's references, and all that they may point at. It's made from Nodes, because a
+// json.Tree has only the last copy of a repeated member.
+type Survey { places: Places, anchors: Set<Text> = Set(), references: List<Reference> = [] }
+
+fn Survey.visit(edit self, node: Node, place: Place, resource: Place, has_names: Bool = false) {
+  from node
+
+  match node.value() {
+    :list(items) => for index, item in items.list() {
+      @visit(item, @places.add(place, "{index}"), resource)
+    }
+    :object(members) => {
+      base = if members.any(member => is_own_id(member)) { place } else { resource }
+      if not has_names { @note_keywords(members, place, base) }
+      for Member { name, value } in members {
+        inner = @places.add(place, name)
+        is_data = is_annotation(name) or name is "const" | "enum"
+        if is_data and not has_names {
+          @places.add_parts_later(inner, value)
+        } else {
+          @visit(value, inner, base, not has_names and name_tables.has(name))
+        }
+      }
+    }
+    else => {}
+  }
+}
+
+fn is_own_id(member: Member) -> Bool {
+  member.name == "$id" and member.value.as_text() is some(id) and not id.starts_with("#")
+}
+
+fn Survey.note_keywords(edit self, members: Members, object: Place, resource: Place) {
+  for Member { name, value } in copy members {
+    text = value.as_text() else continue
+    match name {
+      "$anchor" | "$dynamicAnchor" => @anchors.add(text)
+      // Before 2019, this was how an anchor was written.
+      "$id" => if fragment_of(text) is some(anchor) { @anchors.add(anchor) }
+      "$ref" => if fragment_of(text) is some(fragment) {
+        @references.push(Reference { fragment, object, resource })
+      }
+      else => {}
+    }
+  }
 }

@@ -52,10 +52,9 @@ data Holder { member: Str, pointer: Text, entries: Members }
 
 pub fn read_document(text: Str, root_name: Str?) -> Imported fails DocumentError {
   parsed = parse_json(text)
-  tree = parsed.tree() catch e { panic("a whole document was parsed, but it {e}") }
-  if find_dangling(tree) is some(at) { fail DocumentError.dangling_ref(at) }
-
   root = parsed.root()
+  if find_dangling(root) is some(at) { fail DocumentError.dangling_ref(at) }
+
   holders = holders_in(root)
   entries = entries_of(root, root_name, holders)
   members = Set<Text>.of(holders.map(holder => holder.member))
@@ -119,9 +118,12 @@ fn parse_json(text: Str) -> Doc fails DocumentError {
   }
 }
 
+// This has every copy of a repeated member, where `at` and `get` would find only the last.
+fn members_of(object: Node) -> Members { object.as_object() else json.no_members }
+
 // If two files were pasted together, either's version could be the one that an entry is in.
 fn is_openapi_3_1_or_later(root: Node) -> Bool {
-  (root.as_object() else json.no_members).any(member => {
+  members_of(root).any(member => {
     member.name == "openapi" and version_of(member.value) >= (3, 1)
   })
 }
@@ -138,11 +140,15 @@ fn leading_number(text: Str) -> Int { text[..text.bytes.skip(0, digits)].to_int(
 
 fn holders_in(root: Node) -> List<Holder> {
   var holders = List<Holder>()
-  for Member { name, value } in root.as_object() else json.no_members {
+  for Member { name, value } in members_of(root) {
     if name is "$defs" | "definitions" and value.as_object() is some(entries) {
       holders.push(Holder { member: name, pointer: "/{name}", entries })
-    } else if name == "components" and value.at("schemas").as_object() is some(entries) {
-      holders.push(Holder { member: name, pointer: "/components/schemas", entries })
+    } else if name == "components" {
+      for inner in members_of(value) {
+        if inner.name == "schemas" and inner.value.as_object() is some(entries) {
+          holders.push(Holder { member: name, pointer: "/components/schemas", entries })
+        }
+      }
     }
   }
 

@@ -16,6 +16,16 @@ fn main() {
   check("one circle", size, size, entries(at => reference("E{(at + 1) % size}")))
   check("inner references", size, size, entries(at => reference("E{size - 1 - at}/$ref")))
 
+  // The first and last copies of `$defs` are left empty.
+  copies = listed(at => `"$defs":{"E` + "{at}\":{reference("E{(at + 1) % size}")}}")
+  check("copies of $defs", size, size, "}," + copies + `,"$defs":{`)
+
+  pasted = listed(at => {
+    `"components":{"schemas":{"E` + "{at}" + `":{"$ref":"#/components/schemas/E0"}}}`
+  })
+
+  check("copies of components", 1, 1, "}," + pasted + `,"$defs":{`)
+
   names = listed(at => "\"m{at}\"")
   check("choices", 0, 1, `"E":{"enum":[` + names + "]}")
 
