@@ -178,3 +178,12 @@ test "a reference may point at an anchor, or into a part that has its own id" {
   // This B is A's own, if it's anything, so A mustn't be read as a list of the document's.
   expect stop_in(`{"type":"array","items":{"$ref":"#/$defs/B"},"$id":"a.json"}`) == "/$defs/A/$id"
 }
+
+test "a stray % stands for itself, and the escapes beside it are still read" {
+  expect lines_of(`{"$defs":{"Top 10%":{"type":"string"},"L":{"$ref":"#/$defs/Top%2010%"}}}`)
+    == [`"Top 10%" = text`, `L = "Top 10%"`]
+  expect lines_of(
+    `{"$defs":{"Top 10%":{"type":"string"},"Top%2010%":{"type":"integer"},`
+      + `"L":{"$ref":"#/$defs/Top%2010%"},"M":{"$ref":"#/$defs/Top%252010%"}}}`
+  ) == [`"Top 10%" = text`, `"Top%2010%" = int`, `L = "Top 10%"`, `M = "Top%2010%"`]
+}
