@@ -1,6 +1,7 @@
 // Where a `$ref` may lead, and what happens when it leads elsewhere.
 
 import dupetypes { DocumentError, Schema, read_json_schema, with_prefix }
+import json
 import ./documents { lines_of }
 
 test "a JSON Schema's root merges with an OpenAPI schema of its shape" {
@@ -186,4 +187,35 @@ test "a stray % stands for itself, and the escapes beside it are still read" {
     `{"$defs":{"Top 10%":{"type":"string"},"Top%2010%":{"type":"integer"},`
       + `"L":{"$ref":"#/$defs/Top%2010%"},"M":{"$ref":"#/$defs/Top%252010%"}}}`
   ) == [`"Top 10%" = text`, `"Top%2010%" = int`, `L = "Top 10%"`, `M = "Top%2010%"`]
+}
+
+// Ways to write a part of a name in a reference. None begins with a hex digit or continues a
+// character, so each means the same beside any other.
+table Piece      | written: Str   | meant: Str {
+  letter         | "z"            | "z"
+  plus           | "+"            | "+"
+  accent         | "é"            | "é"
+  space          | "%20"          | " "
+  percent        | "%25"          | "%"
+  escaped_escape | "%2520"        | "%20"
+  slash          | "%7e1"         | "/"
+  two_bytes      | "%C3%a9"       | "é"
+  three_bytes    | "%EF%BF%BD"    | "\u{fffd}"
+  four_bytes     | "%F0%9F%98%80" | "\u{1f600}"
+  stray          | "%"            | "%"
+  one_digit      | "%2"           | "%2"
+  no_character   | "%FF"          | "%FF"
+  half_character | "%de"          | "%de"
+}
+
+test "a reference leads to the entry that it names, and to none that looks like it" (
+  pieces: List<Piece>,
+) {
+  written = pieces.map(piece => piece.written).join("")
+  meant = pieces.map(piece => piece.meant).join("")
+  lookalikes = [written, meant.percent_decode_lenient().utf8_lossy()]
+  names = Set<Text>.of([meant] + lookalikes).keys()
+  entries = names.map(name => "{json.quote(name)}:true").join(",")
+  document = `{"$defs":{"L":{"$ref":"#/$defs/` + written + `"},` + entries + "}}"
+  expect read_json_schema(document).definitions[0].body == :named(meant)
 }
