@@ -60,7 +60,8 @@
 - Half of a surrogate pair would be read as U+FFFD. So in a document that has one, an entry is unread if
   a field's name, a choice, a limit or a `$ref` has either. In a description, it does no harm.
 - A `$ref` inside `const`, `enum` or an ignored keyword is data, and may point at nothing. One below an
-  `$id` may point into that part of the document. A `%` that isn't an escape stands for itself.
+  `$id` may point into that part of the document. A `%` that isn't an escape stands for itself, and so
+  does one whose escapes spell no character, as in `50%de`. The escapes beside it are still read.
 - A `$ref` to nothing fails the call even in an unread entry, or in OpenAPI's `paths`. That holds in every
   copy of any repeated member, and a `$ref` may point into any copy.
 - Two entries have one name if `$defs` and `definitions` both have an `A`, or the root is given an

@@ -6,10 +6,26 @@ import json { Node }
 pub fn step(name: Str) -> Text { "/" + name.replace("~", "~0").replace("/", "~1") }
 
 // Returns the pointer or the anchor that follows a reference's #, or none if it names another file.
-// A % that isn't an escape can only mean itself.
+// A % that doesn't begin the escapes of a whole character can only mean itself.
 pub fn fragment_of(reference: Str) -> Text? {
-  fragment = try reference.strip_prefix("#")
-  fragment.percent_decode() else fragment
+  var rest: Str = try reference.strip_prefix("#"), fragment = ""
+  while rest.find('%') is some(at) {
+    (meant, size) = escaped_character(rest[at..]) else ("%", 1)
+    fragment.add(rest[..at])
+    fragment.add(meant)
+    rest = rest[at + size..]
+  }
+
+  fragment + rest
+}
+
+// Returns the character that a text begins with, and the size of its one to four escapes.
+fn escaped_character(text: Str) -> (Text, Size)? {
+  for size in [3, 6, 9, 12] {
+    if (try text.slice(0, size)).percent_decode() is some(character) { return (character, size) }
+  }
+
+  none
 }
 
 // Where some pointer leads. All the copies of a repeated member are at one place.
