@@ -33,8 +33,30 @@ test "entries come in the document's order, after the root if it has a name" {
 }
 
 test "a document may have no entries" {
-  expect lines_of(each(`{"openapi":"3.1.0"}`, `{"$defs":[],"components":{}}`, "true", "3"))
-    .is_empty()
+  document = each(
+    `{"openapi":"3.1.0"}`,
+    `{"$defs":[],"components":{}}`,
+    `{"definitions":null}`,
+    `{"openapi":"3.0.3","components":{"schemas":[]}}`,
+    "true",
+    "false",
+  )
+
+  expect lines_of(document).is_empty()
+}
+
+test "the wrong kind of file fails the call, which says where" {
+  expect failure_of(each("[]", "3", "null", `"a"`)).text()
+    == "the document is neither an object nor a boolean"
+  expect failure_of(`{"$defs":[{"type":"string"}]}`).text() == "the value at /$defs isn't an object"
+  expect failure_of(`{"components":{"schemas":"a.json"},"$ref":"#/components/schemas/A"}`).text()
+    == "the value at /components/schemas isn't an object"
+}
+
+test "but if the root has a name, it's unread instead" {
+  expect lines_of("[]", "R") == ["distinct R = any", "R is unread, because of "]
+  expect lines_of(`{"$defs":[{"type":"string"}]}`, "R")
+    == ["distinct R = any", "R is unread, because of /$defs"]
 }
 
 test "only the root may have an id, or hold entries" {
