@@ -1,6 +1,7 @@
 // What a document's entries are, and when the whole call fails.
 
 import dupetypes { DocumentError, Imported, ParseError, Schema, Unread, read_json_schema }
+import json { Sample }
 import ./samples { tree }
 
 // Returns the definitions and then the unread entries, a line for each.
@@ -147,4 +148,39 @@ test "the deepest text that can be read doesn't overflow the stack" {
   expect lines_of(opening.repeat(count) + "\{}" + closing.repeat(count), "A")
     == ["distinct A = any", "A is unread, because of /{keyword}"]
   expect lines_of(`{"allOf":[`.repeat(4_999) + "\{}" + "]}".repeat(4_999), "A") == ["A = any"]
+}
+
+test "whatever stands where entries belong, it's never passed over in silence" (sample: Sample) {
+  (place, pointer, keyword) = each(
+    (`"$defs":@`, "/$defs", "/$defs"),
+    (`"definitions":@`, "/definitions", "/definitions"),
+    (`"components":@`, "/components", "/components"),
+    (`"components":{"schemas":@}`, "/components/schemas", "/components"),
+    (`"components":{"schemas":{},"schemas":@}`, "/components/schemas", "/components"),
+    (`"components":{"schemas":@,"schemas":{}}`, "/components/schemas", "/components"),
+  )
+
+  value = sample.tree()
+  if value is :object(_) { return }
+
+  // A good copy of the same member mustn't hide it.
+  good = `"$defs":{"A":true},"definitions":{},"components":{"schemas":{}}`
+  odd = place.replace("@", value.json())
+  document = each("\{{good},{odd}}", "\{{odd},{good}}")
+  if value.json() is "null" | "[]" {
+    expect lines_of(document) == ["A = any"]
+    expect lines_of(document, "R") == ["R = any", "A = any"]
+  } else {
+    expect lines_of(document, "R")
+      == ["distinct R = any", "A = any", "R is unread, because of {keyword}"]
+    expect failure_of(document).text() == "the value at {pointer} isn't an object"
+  }
+}
+
+test "a document of any other kind than a schema's is refused, or else unread" (sample: Sample) {
+  value = sample.tree()
+  if value is :object(_) | :bool(_) { return }
+
+  expect failure_of(value.json()).text() == "the document is neither an object nor a boolean"
+  expect read_json_schema(value.json(), "R").unread == [Unread { name: "R", pointer: "" }]
 }
