@@ -66,6 +66,8 @@
   copy of any repeated member, and a `$ref` may point into any copy.
 - Two entries have one name if `$defs` and `definitions` both have an `A`, or the root is given an
   entry's name. The call then fails, and points at the second.
+- A `$defs`, `definitions`, `components` or `schemas` of the wrong kind counts even beside a good copy. If
+  a document has several faults, the error is for that, then for a `$ref`, and then for a name.
 - OpenAPI 3.0's `exclusiveMinimum: true` is kept as a limit, as written, and so is `exclusiveMaximum: true`.
 - An entry that repeats a keyword or a property is unread. A repeat in what's ignored does no harm, so
   `nullable: false` may come twice, but not beside `nullable: true`.

@@ -121,6 +121,10 @@ The call fails with a `DocumentError`, which says where, if the text isn't JSON,
 with `#` points at nothing in the document, or if two entries have one name. It also fails on text
 that's over 1 GiB, or over 10,000 levels deep.
 
+With no name for the root, it also fails if the document is neither an object nor a boolean, or if
+`$defs`, `definitions`, `components` or its `schemas` isn't an object. Null or `[]` there holds no
+entries, and passes. If the root has a name, the root is listed as unread instead.
+
 ## Calls
 | Call | What it does |
 |-|-|

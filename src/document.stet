@@ -28,6 +28,8 @@ pub type DocumentError =
   | dangling_ref(Text)
   // This has the JSON pointer of the second entry that has some name.
   | name_taken(Text)
+  // This has the JSON pointer of what should hold entries, which is empty for the whole document.
+  | not_an_object(Text)
 
 pub DocumentError is Shown {
   fn text(self) -> Text {
@@ -36,6 +38,8 @@ pub DocumentError is Shown {
       :too_large(reason) => "the text {reason}"
       :dangling_ref(at) => "the reference at {at} points at nothing in the document"
       :name_taken(at) => "the entry at {at} has the name of an earlier one"
+      :not_an_object("") => "the document is neither an object nor a boolean"
+      :not_an_object(at) => "the value at {at} isn't an object"
     }
   }
 }
@@ -47,17 +51,32 @@ const digits = ascii_set("0123456789")
 
 data Entry { name: Str, pointer: Text, schema: Node }
 
-// An object whose members are entries, and the member of the root that it is or is in.
-data Holder { member: Str, pointer: Text, entries: Members }
+// A value that stands where entries belong, and the member of the root that it is or is in.
+data Holder { member: Str, pointer: Text, value: Node }
+
+// Null and `[]` are how some programs write an empty object.
+fn Holder.is_wrong_kind(self) -> Bool {
+  match @value.value() {
+    :object(_) | :null => false
+    :list(items) => items.count() > 0
+    else => true
+  }
+}
 
 pub fn read_document(text: Str, root_name: Str?) -> Imported fails DocumentError {
   parsed = parse_json(text)
   root = parsed.root()
+  holders = holders_in(root)
+
+  // If the root has a name, it's listed as unread instead.
+  if root_name is none and find_wrong_kind(root, holders) is some(at) {
+    fail DocumentError.not_an_object(at)
+  }
+
   if find_dangling(root) is some(at) { fail DocumentError.dangling_ref(at) }
 
-  holders = holders_in(root)
   entries = entries_of(root, root_name, holders)
-  members = Set<Text>.of(holders.map(holder => holder.member))
+  members = members_with_entries(holders)
   names = Map<Text, Text>.of(entries, entry => (entry.pointer, entry.name))
   has_half_pair = json.has_lone_surrogate(text)
   lacks_nullable = is_openapi_3_1_or_later(root)
@@ -141,25 +160,42 @@ fn leading_number(text: Str) -> Int { text[..text.bytes.skip(0, digits)].to_int(
 fn holders_in(root: Node) -> List<Holder> {
   var holders = List<Holder>()
   for Member { name, value } in members_of(root) {
-    if name is "$defs" | "definitions" and value.as_object() is some(entries) {
-      holders.push(Holder { member: name, pointer: "/{name}", entries })
-    } else if name == "components" {
-      for inner in members_of(value) {
-        if inner.name == "schemas" and inner.value.as_object() is some(entries) {
-          holders.push(Holder { member: name, pointer: "/components/schemas", entries })
-        }
+    if name == "components" and value.as_object() is some(parts) {
+      for part in parts {
+        if part.name != "schemas" { continue }
+        holders.push(Holder { member: name, pointer: "/components/schemas", value: part.value })
       }
+    } else if name is "$defs" | "definitions" | "components" {
+      holders.push(Holder { member: name, pointer: "/{name}", value })
     }
   }
 
   holders
 }
 
+// Returns the pointer of the first value that ought to hold entries, and can't.
+fn find_wrong_kind(root: Node, holders: [Holder]) -> Text? {
+  if root.value() is not :object(_) | :bool(_) { return "" }
+  holders.first_where(holder => holder.is_wrong_kind())?.pointer
+}
+
+// Returns the members that the root is read without. One with a copy of the wrong kind isn't among
+// them, so that it leaves the root unread.
+fn members_with_entries(holders: [Holder]) -> Set<Text> {
+  var members = Set<Text>(), spoiled = Set<Text>()
+  for holder in holders {
+    if holder.value.as_object() is not none { members.add(holder.member) }
+    if holder.is_wrong_kind() { spoiled.add(holder.member) }
+  }
+
+  members.difference(spoiled)
+}
+
 fn entries_of(root: Node, root_name: Str?, holders: [Holder]) -> List<Entry> fails DocumentError {
   var entries = List<Entry>()
   if root_name is some(name) { entries.push(Entry { name, pointer: "", schema: root }) }
   for holder in holders {
-    for Member { name, value } in copy holder.entries {
+    for Member { name, value } in members_of(holder.value) {
       entries.push(Entry { name, pointer: holder.pointer + step(name), schema: value })
     }
   }
