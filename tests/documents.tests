@@ -100,6 +100,13 @@ test "text that isn't JSON is refused, with its place" {
   expect read_json_schema(each("", "\{} \{}", "a: 1")) fails :not_json(_)
 }
 
+test "its error gives the place once, by line and column" {
+  expect failure_of(`{"$defs":oops}`).text()
+    == "the text must be JSON, but has a syntax error, on line 1, column 10"
+  expect failure_of(["\{", `"$defs":`, "oops}"].join("\n")).text()
+    == "the text must be JSON, but has a syntax error, on line 3, column 1"
+}
+
 test "a repeated name only costs the entry that it leaves in doubt" {
   expect lines_of(
     `{"paths":{"/":1,"/":2},"$defs":{"A":{"type":"null","type":"string"},"B":{"title":"","title":""},`
