@@ -107,6 +107,22 @@ test "its error gives the place once, by line and column" {
     == "the text must be JSON, but has a syntax error, on line 3, column 1"
 }
 
+test "however the text is damaged, the error has no number but its line and column" {
+  lines = [each("", "\u{feff}") + "\{", `"a":[1,"b"],`, `"c":null}`]
+  whole = lines.join(each("", "\n", "\r\n", "\r"))
+  at = each(0..=whole.size)
+  start = whole.slice(0, at) else return
+  damage = each("oops", "NaN", "-Infinity", "//", "'", ",", "}", `"`, "\u{0}", " at line 7")
+  for text in [start, start + damage + whole[at..]] {
+    _ = read_json_schema(text) catch DocumentError(error) {
+      :not_json(ParseError { message, line, column, .. }) = error else panic("{error}")
+      expect not message.bytes.any(byte => byte.is_digit())
+      expect error.text() == "{message}, on line {line}, column {column}"
+      continue
+    }
+  }
+}
+
 test "a repeated name only costs the entry that it leaves in doubt" {
   expect lines_of(
     `{"paths":{"/":1,"/":2},"$defs":{"A":{"type":"null","type":"string"},"B":{"title":"","title":""},`
