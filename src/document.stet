@@ -133,9 +133,12 @@ fn parse_json(text: Str) -> Doc fails DocumentError {
   }) catch e {
     offset = e.offset else fail DocumentError.too_large("{e}")
     input = scan.new(parser.with_lf_line_ends(text))
-    fail DocumentError.not_json(input.error_at(offset, "the text {e}"))
+    fail DocumentError.not_json(input.error_at(offset, "the text {without_place("{e}")}"))
   }
 }
+
+// The json module ends some of its messages with a place, and a ParseError gives its own.
+fn without_place(message: Str) -> Str { message.cut_text(" at byte ").0.cut_text(" at line ").0 }
 
 // This has every copy of a repeated member, where `at` and `get` would find only the last.
 fn members_of(object: Node) -> Members { object.as_object() else json.no_members }
