@@ -1,10 +1,10 @@
 # Notes
 
 ## Open questions
-- **What if I prefer an alias of a distinct type?** With `Uid = UserId` and `distinct UserId = int`,
-  the ticket would keep `Uid`, but rule 2 says that `UserId` keeps its name, and keeping both would
-  leave a duplicate. So `UserId` is kept, wherever `Uid` is in the list, and the call doesn't fail.
-  The same goes for a bare reference to an unread entry, which is a distinct type too.
+- **Do references count in every copy of any repeated member, such as `paths`?** The ticket names only
+  `$defs`, `definitions`, `components` and its `schemas`. But README.md's rule is about the whole
+  document, and pasting two files repeats `paths` too. So they do: a `$ref` may point into any copy of
+  anything, and one that points at nothing fails the call, even if a later copy would hide it.
 
 ## Rules that must always hold
 1. Merging never changes which values a type accepts.
@@ -27,6 +27,7 @@
 ## Other rules
 - A preferred alias takes the body of its group's first definition that isn't an alias, even if it
   names another, or another is listed after it.
+- Preferring an alias of a distinct type or of an unread entry doesn't fail the call.
 - A name that's listed twice counts where it first appears. Listing one with no duplicate changes nothing.
 - A merge with no list can't fail, so its callers have no failure to handle.
 - An alias of a distinct type is merged into that type. A distinct type's own references are rewritten.
@@ -62,8 +63,7 @@
 - A `$ref` inside `const`, `enum` or an ignored keyword is data, and may point at nothing. One below an
   `$id` may point into that part of the document. A `%` that isn't an escape stands for itself, and so
   does one whose escapes spell no character, as in `50%de`. The escapes beside it are still read.
-- A `$ref` to nothing fails the call even in an unread entry, or in OpenAPI's `paths`. That holds in every
-  copy of any repeated member, and a `$ref` may point into any copy.
+- A `$ref` to nothing fails the call even in an unread entry, or in OpenAPI's `paths`.
 - Two entries have one name if `$defs` and `definitions` both have an `A`, or the root is given an
   entry's name. The call then fails, and points at the second.
 - A `$defs`, `definitions`, `components` or `schemas` of the wrong kind counts even beside a good copy. If

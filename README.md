@@ -213,9 +213,11 @@ src/spelling.stet, src/sameness.stet and src/meaning.stet.
 ## What's only tested
 These are tested by examples, and on random schemas, mostly against slow, plain models (tests/):
 - Reading and printing text, and `with_prefix`.
-- All of `read_json_schema`, including its two rules. Entries that accept different values in their
-  documents are never merged. A type that reaches no limit and no unread entry accepts exactly the values
-  that its entry does, and any other accepts at least those.
+- All of `read_json_schema`, including its rules. Entries that accept different values in their
+  documents are never merged, even if they differ only on null. A type that reaches no limit and no unread
+  entry accepts exactly the values that its entry does, and any other accepts at least those. When the
+  call succeeds, every entry has become a definition, and every reference that was read leads to the entry
+  that it names.
 - That valid definitions are accepted, that invalid ones get the right error, and that no call panics.
   The exception is data that's built in code, far deeper than text or JSON can be read. At a million
   levels, a value overflows the stack in `accepts`, and a bare `Definition` can when it's printed or
