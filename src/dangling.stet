@@ -39,6 +39,7 @@ fn Survey.visit(edit self, node: Node, place: Place, resource: Place, has_names:
 
   match node.value() {
     :list(items) => for index, item in items.list() {
+      // allow(may-not-terminate): each call goes deeper into the text, which has at most 10,000 levels.
       @visit(item, @places.add(place, "{index}"), resource)
     }
     :object(members) => {
