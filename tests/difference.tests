@@ -1,14 +1,9 @@
 import dupetypes { Case, Definition, Field, Schema, Step, Type, UnknownType }
 import json
 import random { Rng }
+import ./helpers { between, difference }
 import ./model
 import ./samples { odd_labels, sample }
-
-fn difference(text: Str) -> Text {
-  dupetypes.parse(text).difference("A", "B").map(found => found.text()) else "none"
-}
-
-fn between(left: Str, right: Str) -> Text { difference("A = {left}  B = {right}") }
 
 test "a path goes through every kind of type" {
   expect between(

@@ -1,26 +1,16 @@
 // What a document's entries are, and when the whole call fails.
 
-import dupetypes { DocumentError, Imported, ParseError, Schema, Unread, read_json_schema }
+import dupetypes { DocumentError, ParseError, Schema, Unread, read_json_schema }
 import json { Sample }
+import ./helpers { failure_of, lines_of, schema_of }
 import ./samples { tree }
-
-// Returns the definitions and then the unread entries, a line for each.
-pub fn lines_of(document: Str, root_name: Str? = none) -> List<Text> {
-  Imported { definitions, unread } = read_json_schema(document, root_name)
-  Schema.new(definitions).definitions.map(it => it.text()) + unread.map(it => it.text())
-}
-
-pub fn failure_of(document: Str) -> DocumentError {
-  _ = read_json_schema(document) catch e { return e }
-  panic("the document was read")
-}
 
 test "an entry becomes a definition, and a property may be named like an ignored keyword" {
   document = `{"$defs":{"Pet":{"type":"object","description":"A pet","required":["id"],`
     + `"properties":{"id":{"type":"integer"},"title":{"type":"array","items":{"type":"string"}}}}}}`
   expect lines_of(document) == [`Pet = { id: int, title?: [text], *: any }`]
 
-  schema = Schema.new(read_json_schema(document).definitions)
+  schema = schema_of(document)
   expect schema.accepts("Pet", tree(`{"id":1,"x":[]}`))
   expect not schema.accepts("Pet", tree(each(`{}`, `{"id":1,"title":3}`)))
 }

@@ -1,15 +1,7 @@
 // What each keyword of JSON Schema is read as.
 
-import dupetypes { Imported, Unread, read_json_schema }
-
-// Reads a schema as the entry A. Returns its type, or else where in it the reading stopped.
-fn reading(schema: Str) -> Text {
-  Imported { definitions, unread } = read_json_schema(`{"$defs":{"A":` + schema + `,"B":true}}`)
-  if unread.is_empty() { return definitions[0].body.text() }
-
-  expect unread.size == 1 and definitions[0].text() == "distinct A = any"
-  "stops at {unread[0].pointer.strip_prefix("/$defs/A") else panic("it's outside A")}"
-}
+import dupetypes { Unread, read_json_schema }
+import ./helpers { reading }
 
 test "each type is read" {
   expect reading(each("true", `{}`)) == "any"

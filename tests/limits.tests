@@ -1,12 +1,9 @@
 import dupetypes { Mention, ParseError, parse, parse_definitions }
+import ./helpers { between, difference }
 import ./samples { tree }
 
 const texts = `A = text<format: "uuid", maxLength: 36>  B = text<maxLength: 36, format: "uuid">`
   + `  C = text<format: "uuid", maxLength: 40>  D = text`
-
-fn between(left: Str, right: Str) -> Text {
-  parse("A = {left}  B = {right}").difference("A", "B").map(found => found.text()) else "none"
-}
 
 test "limits are part of a shape, but their order isn't" {
   schema = parse(texts)
@@ -16,7 +13,7 @@ test "limits are part of a shape, but their order isn't" {
 }
 
 test "a difference names a limit that differs" {
-  expect parse(texts).difference("A", "C").map(found => found.text())
+  expect difference(texts, "A", "C")
     == "at $: text with the limit maxLength: 36, against text with the limit maxLength: 40"
   expect between(`[int]<a: 1, c: 1>`, `[int]<a: 1, b: true, c: 1>`)
     == "at $: a list without the limit b, against a list with the limit b"

@@ -1,9 +1,8 @@
 import dupetypes { Definition, Merged, Schema, UnknownType }
 import random
+import ./helpers { merged_text }
 import ./model
 import ./samples { random_value, sample }
-
-fn merged_text(text: Str) -> Text { dupetypes.parse(text).merge().schema.text() }
 
 test "the first of each shape is kept as it was written, with its references rewritten" {
   Merged { schema, renames } = dupetypes.parse(

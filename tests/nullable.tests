@@ -1,9 +1,7 @@
 // What `nullable` and `x-nullable` mean, in each kind of document.
 
 import dupetypes { Schema, read_json_schema }
-import ./documents { lines_of }
-
-fn schema_of(document: Str) -> Schema { Schema.new(read_json_schema(document).definitions) }
+import ./helpers { lines_of, schema_of }
 
 test "x-nullable is another spelling of nullable" {
   document = `{"swagger":"2.0","definitions":{"Nick":{"type":"string","x-nullable":true},`

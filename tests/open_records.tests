@@ -1,12 +1,9 @@
 import dupetypes { ParseError, parse, parse_definitions }
+import ./helpers { difference }
 import ./samples { tree }
 
 const records = `A = { id: int }  B = { id: int, *: any }  C = { id: int, *: text }`
   + `  D = { *: text }  E = map<text>  F = { "*": text }`
-
-fn difference(text: Str, left: Str, right: Str) -> Text {
-  parse(text).difference(left, right).map(found => found.text()) else "none"
-}
 
 test "an open record with no fields has the shape of a map" {
   schema = parse(records)

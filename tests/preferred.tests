@@ -1,13 +1,12 @@
 // Merging with a list of the names to keep.
 
 import dupetypes { Merged, Schema, UnknownType, parse_definitions, read_json_schema, with_prefix }
+import ./helpers { merged_text }
 import ./samples { tree }
 
 fn merged(text: Str, preferred: [Text]) -> Merged {
   dupetypes.parse(text).merge_preferring(preferred)
 }
-
-fn merged_text(text: Str, preferred: [Text]) -> Text { merged(text, preferred).schema.text() }
 
 test "a preferred name is kept in its own place, with its own order of fields" {
   Merged { schema, renames } = merged(

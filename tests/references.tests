@@ -2,7 +2,7 @@
 
 import dupetypes { DocumentError, Schema, read_json_schema, with_prefix }
 import json
-import ./documents { lines_of }
+import ./helpers { lines_of, reading, schema_of }
 
 test "a JSON Schema's root merges with an OpenAPI schema of its shape" {
   tree = `{"type":"object","additionalProperties":false,"required":["id"],"properties":`
@@ -35,7 +35,7 @@ test "an entry that refers to an unread one is still read" {
     "V is unread, because of /$defs/V/items/$ref",
   ]
 
-  expect Schema.new(read_json_schema(document).definitions).duplicates() == [["P", "Q"]]
+  expect schema_of(document).duplicates() == [["P", "Q"]]
 }
 
 test "the root is read beside its id and its entries" {
@@ -71,12 +71,6 @@ test "a reference is unescaped as a URI, and then as a pointer" {
   expect read_json_schema(document).definitions[0].body == :named(name)
 }
 
-// Returns what stops the entry A, in a document that has other places to refer to.
-fn stop_in(schema: Str) -> Text {
-  others = `"other":{"B":true},"$defs":{"B":{"type":"array","items":true},"A":`
-  read_json_schema("\{{others}{schema}}}").unread.map(it => it.pointer).join(" ")
-}
-
 test "a reference to anything but an entry stops the reading" {
   target = each(
     `"#"`,
@@ -88,18 +82,18 @@ test "a reference to anything but an entry stops the reading" {
     `""`,
     "3",
   )
-  expect stop_in(`{"$ref":` + target + "}") == "/$defs/A/$ref"
+  expect reading(`{"$ref":` + target + "}") == "stops at /$ref"
 }
 
 test "$ref and allOf stand alone, and allOf has one member" {
-  expect stop_in(`{"allOf":[{"allOf":[{"$ref":"#/$defs/B","description":""}]}],"nullable":false}`)
-    == ""
-  expect stop_in(`{"$ref":"#/$defs/B","type":"array"}`) == "/$defs/A/$ref"
-  expect stop_in(`{"$ref":"#/$defs/B","minItems":1}`) == "/$defs/A/minItems"
-  expect stop_in(`{"nullable":true,"allOf":[{"$ref":"#/$defs/B"}]}`) == "/$defs/A/nullable"
-  expect stop_in(`{"allOf":[true],"$ref":"#/$defs/B"}`) == "/$defs/A/allOf"
-  expect stop_in(each(`{"allOf":[]}`, `{"allOf":[true,true]}`, `{"allOf":{}}`)) == "/$defs/A/allOf"
-  expect stop_in(`{"allOf":[{"not":{}}]}`) == "/$defs/A/allOf/0/not"
+  expect reading(`{"allOf":[{"allOf":[{"$ref":"#/$defs/B","description":""}]}],"nullable":false}`)
+    == "B"
+  expect reading(`{"$ref":"#/$defs/B","type":"array"}`) == "stops at /$ref"
+  expect reading(`{"$ref":"#/$defs/B","minItems":1}`) == "stops at /minItems"
+  expect reading(`{"nullable":true,"allOf":[{"$ref":"#/$defs/B"}]}`) == "stops at /nullable"
+  expect reading(`{"allOf":[true],"$ref":"#/$defs/B"}`) == "stops at /allOf"
+  expect reading(each(`{"allOf":[]}`, `{"allOf":[true,true]}`, `{"allOf":{}}`)) == "stops at /allOf"
+  expect reading(`{"allOf":[{"not":{}}]}`) == "stops at /allOf/0/not"
 }
 
 test "each entry of a circle is unread, and one that only leads to it isn't" {
@@ -162,22 +156,23 @@ test "it fails even where nothing is read, and under a name that's like an ignor
 test "what only looks like a reference doesn't" {
   keyword = each("default", "example", "examples", "x-a")
   data = `"` + keyword + `":[{"$ref":"#/no"}]`
-  expect stop_in(`{"type":"object","properties":{"$ref":true,"properties":{` + data + "}}}") == ""
-  expect stop_in(`{"const":{"$ref":"#/no"}}`) == "/$defs/A/const"
-  expect stop_in(`{"enum":[{"$ref":"#/no"}]}`) == "/$defs/A/enum"
-  expect stop_in(`{"$ref":"other.json#/no"}`) == "/$defs/A/$ref"
+  expect reading(`{"type":"object","properties":{"$ref":true,"properties":{` + data + "}}}")
+    == `{ "$ref"?: any, properties?: any, *: any }`
+  expect reading(`{"const":{"$ref":"#/no"}}`) == "stops at /const"
+  expect reading(`{"enum":[{"$ref":"#/no"}]}`) == "stops at /enum"
+  expect reading(`{"$ref":"other.json#/no"}`) == "stops at /$ref"
 }
 
 test "a reference may point at an anchor, or into a part that has its own id" {
   anchor = each(`"$anchor":"a"`, `"$dynamicAnchor":"a"`, `"$id":"#a"`)
-  expect stop_in(`{"allOf":[{"$ref":"#a","items":{` + anchor + "}}]}") == "/$defs/A/allOf/0/items"
+  expect reading(`{"allOf":[{"$ref":"#a","items":{` + anchor + "}}]}") == "stops at /allOf/0/items"
 
   own = `"$defs":{"C":true},"items":{"$ref":"#/$defs/C"}}`
-  expect stop_in(`{"$id":"a.json",` + own) == "/$defs/A/$id"
-  expect stop_in(`{"$id":"#a",` + own) fails :dangling_ref("/$defs/A/items/$ref")
+  expect reading(`{"$id":"a.json",` + own) == "stops at /$id"
+  expect reading(`{"$id":"#a",` + own) fails :dangling_ref("/$defs/A/items/$ref")
 
   // This B is A's own, if it's anything, so A mustn't be read as a list of the document's.
-  expect stop_in(`{"type":"array","items":{"$ref":"#/$defs/B"},"$id":"a.json"}`) == "/$defs/A/$id"
+  expect reading(`{"type":"array","items":{"$ref":"#/$defs/B"},"$id":"a.json"}`) == "stops at /$id"
 }
 
 test "a stray % stands for itself, and the escapes beside it are still read" {

@@ -3,7 +3,7 @@
 import dupetypes { read_json_schema }
 import json { Tree }
 import random { Rng }
-import ./documents { failure_of, lines_of }
+import ./helpers { failure_of, lines_of }
 import ./random_documents { document }
 import ./samples { tree }
 import ./validator { member }
