@@ -4,7 +4,7 @@ import dupetypes { read_json_schema }
 import json { Tree }
 import random { Rng }
 import ./helpers { failure_of, lines_of }
-import ./random_documents { document }
+import ./sample_documents { sample_document }
 import ./samples { tree }
 import ./validator { member }
 
@@ -69,7 +69,7 @@ test "entries are read alike, however they're spread over copies" (seed: u64) {
     each((`{"$defs":`, "}", 1), (`{"definitions":`, "}", 1), (`{"components":{"schemas":`, "}}", 2))
 
   holder = opening.replace(`{"`, "/").replace(`":`, "")
-  entries = member(tree(document(seed, 0.2)), "$defs").json().replace("#/$defs", "#{holder}")
+  entries = member(tree(sample_document(seed, 0.2)), "$defs").json().replace("#/$defs", "#{holder}")
   whole = opening + entries + closing
   root_name: Str? = each(none, "Root")
   expect read_json_schema(pasted(whole, levels, seed), root_name)
