@@ -113,20 +113,6 @@ test "however the text is damaged, the error has no number but its line and colu
   }
 }
 
-test "a repeated name only costs the entry that it leaves in doubt" {
-  expect lines_of(
-    `{"paths":{"/":1,"/":2},"$defs":{"A":{"type":"null","type":"string"},"B":{"title":"","title":""},`
-      + `"C":{"type":"object","properties":{"a":true,"a":{"type":"null"}}}}}`
-  )
-    == [
-      "distinct A = any",
-      "B = any",
-      "distinct C = any",
-      "A is unread, because of /$defs/A/type",
-      "C is unread, because of /$defs/C/properties",
-    ]
-}
-
 test "text that's too deep for the json module is refused" {
   expect read_json_schema("[".repeat(10_001) + "]".repeat(10_001)) fails :too_large(
     "is nested too deeply: the limit is 10000 levels"

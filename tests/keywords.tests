@@ -105,12 +105,6 @@ test "anyOf stands alone, and so does its null" {
   expect reading(`{"anyOf":[{"type":"null"},false]}`) == "stops at /anyOf/1"
 }
 
-test "nullable is true, and beside a type" {
-  expect reading(
-    each(`{"nullable":true}`, `{"enum":["a"],"nullable":true}`, `{"type":"string","nullable":1}`)
-  ) == "stops at /nullable"
-}
-
 test "an enum has the values that all of its keywords allow" {
   expect reading(each(`{"type":["string","null"],"enum":["a",null]}`, `{"enum":[null,"a"]}`))
     == `?enum { a }`

@@ -1,7 +1,13 @@
 // What `nullable` and `x-nullable` mean, in each kind of document.
 
 import dupetypes { Schema, read_json_schema }
-import ./helpers { lines_of, schema_of }
+import ./helpers { lines_of, reading, schema_of }
+
+test "nullable is true, and beside a type" {
+  expect reading(
+    each(`{"nullable":true}`, `{"enum":["a"],"nullable":true}`, `{"type":"string","nullable":1}`)
+  ) == "stops at /nullable"
+}
 
 test "x-nullable is another spelling of nullable" {
   document = `{"swagger":"2.0","definitions":{"Nick":{"type":"string","x-nullable":true},`

@@ -1,8 +1,12 @@
 // Merging with a list of the names to keep.
 
-import dupetypes { Merged, Schema, UnknownType, parse_definitions, read_json_schema, with_prefix }
+import dupetypes {
+  Definition, Merged, Schema, UnknownType, parse_definitions, read_json_schema, with_prefix,
+}
+import random
 import ./helpers { merged_text }
-import ./samples { tree }
+import ./model
+import ./samples { random_value, sample, tree }
 
 fn merged(text: Str, preferred: [Text]) -> Merged {
   dupetypes.parse(text).merge_preferring(preferred)
@@ -56,6 +60,13 @@ test "a later name in the list doesn't lend an alias its body" {
     == "B = \{ x: int, y: int }\n"
 }
 
+test "a preferred alias can take the deepest body" {
+  opening = "\{ a: ".repeat(999)
+  closing = " }".repeat(999)
+  schema = dupetypes.parse("A = {opening}A{closing}  B = A")
+  expect schema.merge_preferring(["B"]).schema.text() == "B = {opening}B{closing}\n"
+}
+
 test "an empty list, or a name with no duplicate, changes nothing" {
   schema = dupetypes.parse("A = int  B = int  C = text")
   plain = schema.merge()
@@ -104,11 +115,69 @@ test "a distinct type's references lead to the preferred name" {
     == "B = [int]\ndistinct C = B\n"
 }
 
-// This wouldn't compile if `merge` could fail.
-fn parse_and_merge(text: Str) -> Merged fails dupetypes.ParseError | dupetypes.SchemaError {
-  dupetypes.parse(text).merge()
+// The list may be empty, and may repeat a name.
+fn random_list(edit rng: random.Rng, definitions: [Definition]) -> List<Text> {
+  List.filled_by(
+    rng.below(definitions.size + 1),
+    _ => definitions[rng.below(definitions.size)].name,
+  )
 }
 
-test "a caller that gives no list has no new failure to handle" {
-  expect parse_and_merge("A = int  B = A").schema.text() == "A = int\n"
+// Adds aliases, of each other too, since the samples have few.
+fn sample_with_aliases(edit rng: random.Rng, seed: u64) -> List<Definition> {
+  var definitions = sample(seed)
+  for at in 0..rng.below(4) {
+    target = definitions[rng.below(definitions.size)].name
+    definitions.push(Definition { name: "Alias{at}", body: :named(target) })
+  }
+
+  rng.shuffle(edit definitions)
+  definitions
+}
+
+test "a merge with a list keeps what the plain model does" (seed: u64) {
+  var rng = random.new(seed)
+  before = sample_with_aliases(edit rng, seed)
+  preferred = random_list(edit rng, before)
+  (definitions, table) = model.merged(before, preferred)
+
+  Merged { schema, renames } = Schema.new(before).merge_preferring(preferred)
+  expect renames.into_list() == table.into_list()
+  expect schema.definitions == definitions
+}
+
+test "no list changes which values a type accepts" (seed: u64) {
+  var rng = random.new(seed)
+  before = sample_with_aliases(edit rng, seed)
+  Merged { schema, renames } = Schema.new(before).merge_preferring(random_list(edit rng, before))
+  for definition in before {
+    for _ in 0..3 {
+      value = random_value(edit rng, before, definition.body, 4)
+      expect model.accepts(schema.definitions, :named(renames[definition.name]), value)
+        == model.accepts(before, definition.body, value)
+    }
+  }
+}
+
+test "no list changes what's merged, leaves a duplicate or renames a distinct type" (seed: u64) {
+  var rng = random.new(seed)
+  before = Schema.new(sample_with_aliases(edit rng, seed))
+  plain = before.merge().renames
+  Merged { schema, renames } = before.merge_preferring(random_list(edit rng, before.definitions))
+  for left, new_left in renames {
+    for right, new_right in renames {
+      expect (new_left == new_right) == (plain[left] == plain[right])
+    }
+  }
+
+  expect schema.duplicates().is_empty()
+  expect schema.definitions.filter(it => it.is_distinct).map(it => it.name)
+    == before.definitions.filter(it => it.is_distinct).map(it => it.name)
+}
+
+test "an unknown name fails the call, wherever it is in the list" (seed: u64) {
+  var rng = random.new(seed)
+  before = sample(seed)
+  preferred = random_list(edit rng, before) + ["Z"] + random_list(edit rng, before) + ["Y"]
+  expect Schema.new(before).merge_preferring(preferred) fails UnknownType { name: "Z" }
 }

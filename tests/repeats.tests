@@ -39,6 +39,20 @@ test "so do two entries with one name" {
   ) fails :name_taken("/components/schemas/A")
 }
 
+test "a repeated name only costs the entry that it leaves in doubt" {
+  expect lines_of(
+    `{"paths":{"/":1,"/":2},"$defs":{"A":{"type":"null","type":"string"},"B":{"title":"","title":""},`
+      + `"C":{"type":"object","properties":{"a":true,"a":{"type":"null"}}}}}`
+  )
+    == [
+      "distinct A = any",
+      "B = any",
+      "distinct C = any",
+      "A is unread, because of /$defs/A/type",
+      "C is unread, because of /$defs/C/properties",
+    ]
+}
+
 // Writes a value, cutting each object within `levels` of the top into copies at random. Returns the
 // copies, which together have each of its members once, in order.
 fn copies_of(value: Tree, levels: Int, edit rng: Rng) -> List<Text> {
