@@ -9,9 +9,9 @@ fn passes(before: Str, new_b: Str, after: Str) -> Bool {
   check_merge(link(parse_definitions(before)), renames, merged, find_shapes(merged.graph))
 }
 
-test "a right merge passes" { expect passes("A = [A]  B = [[B]]", "A", "A = [A]") }
+test "a right merge passes the check" { expect passes("A = [A]  B = [[B]]", "A", "A = [A]") }
 
-test "a wrong merge doesn't" {
+test "a wrong merge fails the check" {
   expect not passes("A = [int]  B = [text]", "A", "A = [int]")
   expect not passes("A = (int)  B = (int, int)", "A", "A = (int)")
   expect not passes("distinct A = int  distinct B = int", "A", "distinct A = int")

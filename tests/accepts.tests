@@ -60,14 +60,14 @@ test "the deepest value that JSON can be read to is checked" {
   expect dupetypes.parse("A = [A]").accepts("A", value) == expected
 }
 
-test "an unknown type is refused" {
+test "checking a value against an unknown type fails" {
   schema = dupetypes.parse("A = any")
   expect schema.has("A") and not schema.has(each("B", "a", ""))
   expect schema.accepts("B", :null) fails UnknownType { name: "B" }
   expect UnknownType { name: "int" }.text() == `the schema has no type named "int"`
 }
 
-test "it agrees with the model" (seed: u64) {
+test "accepts agrees with the plain model" (seed: u64) {
   var rng = random.new(seed)
   definitions = random_definitions(edit rng)
   schema = Schema.new(definitions)

@@ -5,7 +5,7 @@ import ./samples { copies, random_definitions, random_value, sample }
 
 fn canonical(text: Str) -> Text { dupetypes.parse(text).canonical_text("A") }
 
-test "names, order, unrolling and other definitions leave no trace" {
+test "names, order, unrolling and other definitions leave no trace in canonical text" {
   expect canonical(
     each(
       `A = { value: int, next: ?A }`,
@@ -57,7 +57,9 @@ test "a type that doubles at each level has short text" {
   expect canonical(text).lines().size == 100
 }
 
-test "an unknown type is refused" { expect canonical("B = int") fails UnknownType { name: "A" } }
+test "asking for the canonical text of an unknown type fails" {
+  expect canonical("B = int") fails UnknownType { name: "A" }
+}
 
 test "two types have the same text exactly when they have one shape" (seed: u64) {
   definitions = sample(seed)
@@ -86,7 +88,7 @@ test "a disguised copy in another schema has the same text, and so has a merged 
   }
 }
 
-test "what the text reads back as has the same shape, by the model" (seed: u64) {
+test "what canonical text reads back as has the same shape, by the model" (seed: u64) {
   definitions = sample(seed)
   schema = Schema.new(definitions)
   for definition in definitions {
@@ -112,7 +114,7 @@ test "what the text reads back as has the same shape, by the model" (seed: u64) 
   }
 }
 
-test "the text reads back as the same type" (seed: u64) {
+test "canonical text reads back as the same type" (seed: u64) {
   var rng = random.new(seed)
   definitions = sample(seed)
   schema = Schema.new(definitions)

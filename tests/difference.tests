@@ -12,7 +12,7 @@ test "a path goes through every kind of type" {
   ) == `at $."a.b"[]{}!:some[1]: int, against text`
 }
 
-test "each side is described by what sets it apart" {
+test "each side of a difference is described by what sets it apart" {
   expect between("[int]", "map<int>") == "at $: a list, against a map"
   expect between("?int", "\{}") == "at $: a nullable type, against a record"
   expect between("enum \{}", "variant \{}") == "at $: an enum, against a variant"
@@ -36,7 +36,7 @@ test "a path goes around a cycle as often as it has to" {
   expect between("(A, int)", "(((B, text), int), int)") == "at $[0][0][1]: int, against text"
 }
 
-test "an unknown type is refused" {
+test "asking for a difference from an unknown type fails" {
   expect difference("A = int") fails UnknownType { name: "B" }
   expect difference("B = int") fails UnknownType { name: "A" }
 }
@@ -103,7 +103,7 @@ fn printed(label: Str) -> Text {
   if is_word and label != "" { label } else { json.encode(label) }
 }
 
-test "the words name the first member that's really in dispute" (seed: u64) {
+test "a difference names the first member that's really in dispute" (seed: u64) {
   var rng = random.new(seed)
   pool = rng.sample(odd_labels, rng.between(1, 12))
   ours = random_members(edit rng, pool)

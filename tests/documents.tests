@@ -44,7 +44,7 @@ test "the wrong kind of file fails the call, which says where" {
     == "the value at /components/schemas isn't an object"
 }
 
-test "but if the root has a name, it's unread instead" {
+test "the wrong kind of file leaves a named root unread" {
   expect lines_of("[]", "R") == ["distinct R = any", "R is unread, because of "]
   expect lines_of(`{"$defs":[{"type":"string"}]}`, "R")
     == ["distinct R = any", "R is unread, because of /$defs"]
@@ -90,7 +90,7 @@ test "text that isn't JSON is refused, with its place" {
   expect read_json_schema(each("", "\{} \{}", "a: 1")) fails :not_json(_)
 }
 
-test "its error gives the place once, by line and column" {
+test "the error for text that isn't JSON gives the place once, by line and column" {
   expect failure_of(`{"$defs":oops}`).text()
     == "the text must be JSON, but has a syntax error, on line 1, column 10"
   expect failure_of(["\{", `"$defs":`, "oops}"].join("\n")).text()

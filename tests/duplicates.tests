@@ -6,7 +6,7 @@ fn duplicates(text: Str) -> Text {
   dupetypes.parse(text).duplicates().map(names => names.join("=")).join(" ")
 }
 
-test "names, order and unrolling don't matter" {
+test "types are duplicates whatever their names, order and unrolling" {
   expect duplicates(
     each(
       `A = { x: int, y: text }  B = { y: text, x: int }`,
@@ -18,7 +18,7 @@ test "names, order and unrolling don't matter" {
   ) == "A=B"
 }
 
-test "everything else does" {
+test "types that differ in a member, a mark or a kind aren't duplicates" {
   expect duplicates(
     each(
       `A = { x: int }  B = { y: int }`,
@@ -44,7 +44,7 @@ test "a distinct type differs from all others, and so do the types that use it" 
     == "D=F"
 }
 
-test "it agrees with the model" (seed: u64) {
+test "the groups of duplicates agree with the plain model" (seed: u64) {
   definitions = sample(seed)
   names = definitions.map(definition => definition.name)
   var expected = List<List<Text>>()

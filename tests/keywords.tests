@@ -3,7 +3,7 @@
 import dupetypes { Unread, read_json_schema }
 import ./helpers { reading }
 
-test "each type is read" {
+test "each type of JSON Schema is read" {
   expect reading(each("true", `{}`)) == "any"
   expect reading(`{"type":"null"}`) == "null"
   expect reading(`{"type":"boolean"}`) == "bool"
@@ -45,7 +45,7 @@ test "annotations are ignored anywhere, whatever they hold" {
   expect reading("\{{note}," + `"type":"array","items":{"type":"null",` + note + "}}") == "[null]"
 }
 
-test "any other keyword stops the reading" {
+test "a keyword that's neither read nor ignored stops the reading" {
   keyword =
     each("oneOf", "not", "if", "prefixItems", "patternProperties", "minProperties", "X-a", "x", "")
   expect reading("\{\"{keyword}\":\{}}") == "stops at /{keyword}"
@@ -53,13 +53,13 @@ test "any other keyword stops the reading" {
     == "stops at /{keyword}"
 }
 
-test "so does a keyword without the type that it's for" {
+test "a keyword without the type that it's for stops the reading" {
   expect reading(`{"properties":{}}`) == "stops at /properties"
   expect reading(each(`{"items":true}`, `{"type":"object","items":true}`)) == "stops at /items"
   expect reading(`{"type":"array","required":[]}`) == "stops at /required"
 }
 
-test "so does a keyword that holds the wrong thing" {
+test "a keyword that holds the wrong thing stops the reading" {
   expect reading(each("false", "3", "null", "[]")) == "stops at "
   expect reading(each(`{"type":"file"}`, `{"type":null}`)) == "stops at /type"
   expect reading(`{"type":"array","items":` + each("false", "[true]") + "}") == "stops at /items"
@@ -88,7 +88,7 @@ test "there are three ways to make a type nullable" {
   expect reading(each(`{"type":"null","nullable":true}`, `{"type":["null"]}`)) == "null"
 }
 
-test "no other union is read" {
+test "a union is read only if it's of one type and null" {
   types =
     each("", `"string","integer"`, `"string","null","array"`, `"null","null"`, `"string",null`)
   expect reading(`{"type":[` + types + "]}") == "stops at /type"
@@ -166,7 +166,7 @@ test "a limit of the wrong kind stops the reading" {
   expect reading(`{"type":"string","pattern":3}`) == "stops at /pattern"
 }
 
-test "so does a limit on an enum, which would otherwise be merged with one that lacks it" {
+test "a limit on an enum stops the reading, or it would be merged with one that lacks it" {
   expect reading(`{"type":"string","enum":["a","bb"],"maxLength":1}`) == "stops at /maxLength"
 }
 
@@ -179,7 +179,7 @@ test "half of a surrogate pair stops the reading, since all of them would read a
     is [Unread { pointer: "/$defs/A/$ref", .. }]
 }
 
-test "but a whole pair doesn't, and nor does a half that's ignored" {
+test "a whole surrogate pair is read, and half of one does no harm in what's ignored" {
   expect reading(`{"enum":["\ud83d\ude00","\ufffd"]}`) == "enum \{ \"\u{1f600}\", \"\u{fffd}\" }"
   expect reading(`{"const":"a","description":"cut off \ud83d"}`) == `enum { a }`
 }

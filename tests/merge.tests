@@ -26,14 +26,14 @@ test "distinct types stay, and only their references change" {
     == "A = [int]\ndistinct C = A\ndistinct D = A\n"
 }
 
-test "an empty schema stays empty" { expect merged_text("") == "" }
+test "merging an empty schema leaves it empty" { expect merged_text("") == "" }
 
 // This wouldn't compile if `merge` could fail.
 fn parse_and_merge(text: Str) -> Merged fails dupetypes.ParseError | dupetypes.SchemaError {
   dupetypes.parse(text).merge()
 }
 
-test "a caller that gives no list has no new failure to handle" {
+test "a merge with no list has no failure for its caller to handle" {
   expect parse_and_merge("A = int  B = A").schema.text() == "A = int\n"
 }
 

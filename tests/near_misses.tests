@@ -91,23 +91,23 @@ test "every field of a record counts, however many it has" {
   expect_all_apart(misses.map(fields => Type.record(fields)))
 }
 
-test "so does every field of an open record" {
+test "every field of an open record counts, however many it has" {
   misses = near_misses(each(sizes), [:renamed, :retyped, :made_optional, :dropped])
   expect_all_apart(misses.map(fields => Type.open_record(fields, :primitive(:int))))
 }
 
-test "so does every case of a variant" {
+test "every case of a variant counts, however many it has" {
   expect_all_apart(near_misses(each(sizes), [:renamed, :retyped, :dropped]).map(fields => {
     Type.variant(fields.map(field => Case { name: field.name, holds: field.holds }))
   }))
 }
 
-test "so does every choice of an enum" {
+test "every choice of an enum counts, however many it has" {
   misses = near_misses(each(sizes), [:renamed, :dropped])
   expect_all_apart(misses.map(fields => Type.enum(fields.map(field => field.name))))
 }
 
-test "so does every item of a tuple" {
+test "every item of a tuple counts, however many it has" {
   misses = near_misses(each(sizes), [:retyped])
   expect_all_apart(misses.map(fields => Type.tuple(fields.map(field => field.holds))))
 }

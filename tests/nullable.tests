@@ -3,7 +3,7 @@
 import dupetypes { Schema, read_json_schema }
 import ./helpers { lines_of, reading, schema_of }
 
-test "nullable is true, and beside a type" {
+test "nullable stops the reading if it has no type beside it, or isn't a boolean" {
   expect reading(
     each(`{"nullable":true}`, `{"enum":["a"],"nullable":true}`, `{"type":"string","nullable":1}`)
   ) == "stops at /nullable"
@@ -56,7 +56,7 @@ test "from OpenAPI 3.1 on, nullable stops the reading unless the type allows nul
   expect schema_of(document).duplicates() == [["B", "C"]]
 }
 
-test "in any other document, it adds null" {
+test "nullable adds null in any document that isn't in OpenAPI 3.1 or later" {
   header = each(
     `"openapi":"3.0.3"`,
     `"openapi":"3.0.10"`,

@@ -104,7 +104,7 @@ test "a distinct type keeps its name, even if an alias of it is preferred" {
   expect renames["Uid"] == "UserId"
 }
 
-test "so does an unread entry" {
+test "an unread entry keeps its name, even if a reference to it is preferred" {
   imported = read_json_schema(`{"$defs":{"Ref":{"$ref":"#/$defs/Key"},"Key":{"not":{}}}}`)
   expect Schema.new(imported.definitions).merge_preferring(["Ref"]).schema.text()
     == "distinct Key = any\n"

@@ -137,7 +137,7 @@ test "a pointer has to lead somewhere at every step" {
   }
 }
 
-test "it fails even where nothing is read, and under a name that's like an ignored keyword" {
+test "a reference to nothing fails the call even in what isn't read, and under any name" {
   (document, pointer) = each(
     (`{"$defs":{"A":{"oneOf":[true,@]}}}`, "/$defs/A/oneOf/1"),
     (`{"$defs":{"A":{"not":{},"items":@}}}`, "/$defs/A/items"),
@@ -153,7 +153,7 @@ test "it fails even where nothing is read, and under a name that's like an ignor
   )
 }
 
-test "what only looks like a reference doesn't" {
+test "data that looks like a reference, or a reference to another file, doesn't fail the call" {
   keyword = each("default", "example", "examples", "x-a")
   data = `"` + keyword + `":[{"$ref":"#/no"}]`
   expect reading(`{"type":"object","properties":{"$ref":true,"properties":{` + data + "}}}")

@@ -13,7 +13,7 @@ test "every copy of a member that holds entries counts" {
     == ["A = text", "B = any"]
 }
 
-test "a reference may point into any copy" {
+test "a reference may point into any copy of a repeated member" {
   expect lines_of(`{"$defs":{"A":{"type":"string"}},"$defs":{"B":{"$ref":"#/$defs/A"}}}`)
     == ["A = text", "B = A"]
   expect lines_of(
@@ -27,13 +27,13 @@ test "a reference may point into any copy" {
   ) == ["A = text"]
 }
 
-test "a reference to nothing fails the call in any copy" {
+test "a reference to nothing fails the call in any copy of a repeated member" {
   expect read_json_schema(`{"$defs":{"A":{"$ref":"#/no"}},"$defs":{}}`) fails :dangling_ref(
     "/$defs/A/$ref"
   )
 }
 
-test "so do two entries with one name" {
+test "two entries with one name fail the call, even in different copies" {
   expect read_json_schema(
     `{"components":{"schemas":{"A":{"type":"string"}},"schemas":{"A":true}}}`
   ) fails :name_taken("/components/schemas/A")
