@@ -50,6 +50,24 @@ test "the wrong kind of file leaves a named root unread" {
     == ["distinct R = any", "R is unread, because of /$defs"]
 }
 
+test "a named root is unread if no copy of a member gives it an object of entries" {
+  expect lines_of(
+    each(`{"type":"string","$defs":{}}`, `{"type":"string","$defs":{},"$defs":null}`),
+    "R",
+  ) == ["R = text"]
+  expect lines_of(`{"type":"string","$defs":null}`, "R")
+    == ["distinct R = any", "R is unread, because of /$defs"]
+  expect lines_of(`{"type":"string","components":{}}`, "R")
+    == ["distinct R = any", "R is unread, because of /components"]
+}
+
+test "of several faults, the error is for a wrong kind, then a reference, and then a name" {
+  document = `{"$defs":{"A":true,"A":{"$ref":"#/no"}},"definitions":3}`
+  expect failure_of(document).text() == "the value at /definitions isn't an object"
+  expect failure_of(document, "R").text()
+    == "the reference at /$defs/A/$ref points at nothing in the document"
+}
+
 test "only the root may have an id, or hold entries" {
   expect lines_of(
     `{"$defs":{"A":{"$id":"a"},"B":{"$defs":{}}},"type":"array","items":{"$id":"c"}}`,

@@ -1,7 +1,7 @@
 // What each keyword of JSON Schema is read as.
 
 import dupetypes { Unread, read_json_schema }
-import ./helpers { reading }
+import ./helpers { lines_of, reading, schema_of }
 
 test "each type of JSON Schema is read" {
   expect reading(each("true", `{}`)) == "any"
@@ -51,6 +51,20 @@ test "a keyword that's neither read nor ignored stops the reading" {
   expect reading("\{\"{keyword}\":\{}}") == "stops at /{keyword}"
   expect reading(`{"type":"` + each("object", "array", "string") + "\",\"{keyword}\":\{}}")
     == "stops at /{keyword}"
+}
+
+test "an object with a keyword that can't be read is no duplicate of a plain one" {
+  document = `{"$defs":{"A":{"type":"object","maxProperties":1},"B":{"type":"object"},`
+    + `"C":{"type":"object","required":["id"]}}}`
+  expect lines_of(document) == [
+    "distinct A = any",
+    "B = map<any>",
+    "distinct C = any",
+    "A is unread, because of /$defs/A/maxProperties",
+    "C is unread, because of /$defs/C/required",
+  ]
+
+  expect schema_of(document).duplicates().is_empty()
 }
 
 test "a keyword without the type that it's for stops the reading" {

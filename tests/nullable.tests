@@ -1,6 +1,6 @@
 // What `nullable` and `x-nullable` mean, in each kind of document.
 
-import dupetypes { Schema, read_json_schema }
+import dupetypes { Schema, read_json_schema, with_prefix }
 import ./helpers { lines_of, reading, schema_of }
 
 test "nullable stops the reading if it has no type beside it, or isn't a boolean" {
@@ -90,6 +90,72 @@ test "a schema that says both that it's nullable and that it isn't is unread" {
       "C is unread, because of /$defs/C/nullable",
       "D is unread, because of /$defs/D/nullable",
     ]
+}
+
+test "x-nullable lets an enum keep its null, and has to be one boolean" {
+  expect lines_of(
+    `{"$defs":{"A":{"type":"string","enum":["a",null],"x-nullable":true},`
+      + `"B":{"type":"string","enum":["a"],"x-nullable":true},`
+      + `"C":{"type":"string","x-nullable":"false"},`
+      + `"D":{"type":"string","x-nullable":true,"x-nullable":true}}}`
+  )
+    == [
+      `A = ?enum { a }`,
+      `B = enum { a }`,
+      "distinct C = any",
+      "distinct D = any",
+      "C is unread, because of /$defs/C/x-nullable",
+      "D is unread, because of /$defs/D/x-nullable",
+    ]
+}
+
+test "in OpenAPI 3.1, a bad type is blamed before nullable, and nullable before x-nullable" {
+  expect lines_of(
+    `{"openapi":"3.1.0","$defs":{"A":{"x-nullable":true,"nullable":true,"type":"string"},`
+      + `"B":{"type":"file","nullable":true},`
+      + `"C":{"anyOf":[{"type":"null","nullable":true},{"type":"integer"}]}}}`
+  )
+    == [
+      "distinct A = any",
+      "distinct B = any",
+      "C = ?int",
+      "A is unread, because of /$defs/A/nullable",
+      "B is unread, because of /$defs/B/type",
+    ]
+}
+
+test "a nullable that isn't a boolean is blamed after a bad enum, and before a bad type" {
+  expect reading(`{"nullable":1,"type":"file","enum":[1]}`) == "stops at /enum"
+  expect reading(`{"type":"file","x-nullable":1,"nullable":1}`) == "stops at /nullable"
+  expect reading(`{"type":"null","x-nullable":1,"nullable":true}`) == "stops at /x-nullable"
+}
+
+test "nullable is blamed like any other keyword if it's the first of an entry that's too deep" {
+  items = `{"type":"array","items":`.repeat(1000) + "true" + "}".repeat(1000)
+  expect reading(`{"nullable":true,"type":"array","items":` + items + "}") == "stops at /nullable"
+}
+
+test "two services' types merge if they allow null alike, however each one says so" {
+  swagger = `{"swagger":"2.0","definitions":{"User":{"type":"object","properties":`
+    + `{"nick":{"type":"string","x-nullable":@},"boss":{"$ref":"#/definitions/User"}}}}}`
+  openapi = `{"openapi":"3.1.0","components":{"schemas":{"Person":{"type":"object","properties":`
+    + `{"boss":{"$ref":"#/components/schemas/Person"},"nick":{"type":["string","null"]}}}}}}`
+  is_nullable = each(true, false)
+  schema = Schema.new(
+    with_prefix("a.", read_json_schema(swagger.replace("@", "{is_nullable}")).definitions)
+      + with_prefix("b.", read_json_schema(openapi).definitions)
+  )
+
+  if is_nullable {
+    expect schema.canonical_text(each("a.User", "b.Person"))
+      == `T0 = { boss?: T0, nick?: ?text, *: any }` + "\n"
+    expect schema.merge_preferring(["b.Person"]).schema.text()
+      == `b.Person = { boss?: b.Person, nick?: ?text, *: any }` + "\n"
+  } else {
+    expect schema.duplicates().is_empty()
+    expect schema.difference("a.User", "b.Person").map(found => found.text())
+      == "at $.nick: text, against a nullable type"
+  }
 }
 
 data Mark { is_extension: Bool, value: Bool }

@@ -163,6 +163,14 @@ test "data that looks like a reference, or a reference to another file, doesn't 
   expect reading(`{"$ref":"other.json#/no"}`) == "stops at /$ref"
 }
 
+test "a reference may point into an example, but not past its end" {
+  document = `{"$defs":{"A":{"type":"string","example":{"a":[{"$ref":"#/no"}]}},`
+    + `"B":{"$ref":"#/$defs/A/example/a/0"}}}`
+  expect lines_of(document)
+    == ["A = text", "distinct B = any", "B is unread, because of /$defs/B/$ref"]
+  expect read_json_schema(document.replace("a/0", "a/1")) fails :dangling_ref("/$defs/B/$ref")
+}
+
 test "a reference may point at an anchor, or into a part that has its own id" {
   anchor = each(`"$anchor":"a"`, `"$dynamicAnchor":"a"`, `"$id":"#a"`)
   expect reading(`{"allOf":[{"$ref":"#a","items":{` + anchor + "}}]}") == "stops at /allOf/0/items"
