@@ -1,10 +1,11 @@
 // Turns the entries of a JSON Schema or OpenAPI document into definitions.
 
 import graph
-import json { Doc, Member, Members, Node }
+import json { Doc, Member, Node }
 import scan { ParseError }
 import ./dangling { find_dangling }
 import ./entry_reader { Reader, Stop }
+import ./json_parts { members_of }
 import ./linker { wrapped_name }
 import ./parser
 import ./pointer { step }
@@ -139,9 +140,6 @@ fn parse_json(text: Str) -> Doc fails DocumentError {
 
 // The json module ends some of its messages with a place, and a ParseError gives its own.
 fn without_place(message: Str) -> Str { message.cut_text(" at byte ").0.cut_text(" at line ").0 }
-
-// This has every copy of a repeated member, where `at` and `get` would find only the last.
-fn members_of(object: Node) -> Members { object.as_object() else json.no_members }
 
 // If two files were pasted together, either's version could be the one that an entry is in.
 fn is_openapi_3_1_or_later(root: Node) -> Bool {

@@ -4,6 +4,7 @@
 // that differ only there would be merged.
 
 import json { Member, Node }
+import ./json_parts { items_of }
 import ./pointer { fragment_of, step }
 import ./syntax { Field, Limit, LimitValue, Limitable, Type, max_nesting }
 
@@ -116,8 +117,6 @@ fn Reader.read_any_of(edit self, members: Node) -> Type fails Stop {
 fn is_type_null(schema: Node, read_as: Type) -> Bool {
   schema.at("type").as_text() == "null" and read_as is :primitive(:null)
 }
-
-fn items_of(list: Node) -> List<Node> { (list.as_list() else json.no_items).list() }
 
 fn Reader.keywords_of(self, schema: Node) -> Keywords fails Stop {
   from schema

@@ -1,6 +1,7 @@
 // JSON pointers, as in RFC 6901.
 
 import json { Node }
+import ./json_parts { items_of, members_of }
 
 // Returns what a pointer gains by going into the member of this name.
 pub fn step(name: Str) -> Text { "/" + name.replace("~", "~0").replace("/", "~1") }
@@ -58,13 +59,9 @@ pub fn Places.add_parts_later(edit self, place: Place, value: Node) {
 fn Places.add_parts_now(edit self, place: Place) {
   values = @put_off.swap_remove(place) else return
   for value in values {
-    for index, item in (value.as_list() else json.no_items).list() {
-      @add_parts_later(@add(place, "{index}"), item)
-    }
+    for index, item in items_of(value) { @add_parts_later(@add(place, "{index}"), item) }
 
-    for member in value.as_object() else json.no_members {
-      @add_parts_later(@add(place, member.name), member.value)
-    }
+    for member in members_of(value) { @add_parts_later(@add(place, member.name), member.value) }
   }
 }
 
