@@ -2,7 +2,8 @@
 
 import json { Member, Members, Node }
 import ./entry_reader { is_annotation }
-import ./pointer { Place, Places, fragment_of }
+import ./places { Place, Places }
+import ./pointer { fragment_of }
 
 // These hold schemas or other parts of an API under names of the author's choice. There, `default`
 // or `$ref` is just a name.
