@@ -7,6 +7,7 @@ import ./dangling { find_dangling }
 import ./entry_reader { Reader, Stop }
 import ./json_parts { members_of }
 import ./linker { wrapped_name }
+import ./nullable
 import ./parser
 import ./pointer { step }
 import ./syntax { Definition, Type, type_name_text }
@@ -48,8 +49,6 @@ pub DocumentError is Shown {
 // This is as deep as the json module can read.
 const max_json_depth = 10_000
 
-const digits = ascii_set("0123456789")
-
 data Entry { name: Str, pointer: Text, schema: Node }
 
 // A value that stands where entries belong, and the member of the root that it is or is in.
@@ -80,13 +79,13 @@ pub fn read_document(text: Str, root_name: Str?) -> Imported fails DocumentError
   members = members_with_entries(holders)
   names = Map<Text, Text>.of(entries, entry => (entry.pointer, entry.name))
   has_half_pair = json.has_lone_surrogate(text)
-  lacks_nullable = is_openapi_3_1_or_later(root)
-  var reader = Reader.new(members, names, has_half_pair, lacks_nullable)
+  dialect = nullable.dialect_of(root)
+  var reader = Reader.new(members, names, has_half_pair, dialect)
   var readings = entries.map(entry => reading_of(edit reader, entry))
 
   // `Schema.new` would refuse a circle. With no names to refer to, its entries stop at their
   // `$ref`.
-  var nameless = Reader.new(members, Map(), has_half_pair, lacks_nullable)
+  var nameless = Reader.new(members, Map(), has_half_pair, dialect)
   for at, circle in circles_in(entries, readings) {
     if circle is not none { readings[at] = reading_of(edit nameless, entries[at]) }
   }
@@ -140,23 +139,6 @@ fn parse_json(text: Str) -> Doc fails DocumentError {
 
 // The json module ends some of its messages with a place, and a ParseError gives its own.
 fn without_place(message: Str) -> Str { message.cut_text(" at byte ").0.cut_text(" at line ").0 }
-
-// If two files were pasted together, either's version could be the one that an entry is in.
-fn is_openapi_3_1_or_later(root: Node) -> Bool {
-  members_of(root).any(member => {
-    member.name == "openapi" and version_of(member.value) >= (3, 1)
-  })
-}
-
-// Returns the major and minor numbers, with 0 for one that's missing. A file that was converted
-// from YAML may have its version as a number.
-fn version_of(written: Node) -> (Int, Int) {
-  (:text(version) | :number(version)) = written.value() else return (0, 0)
-  (major, rest) = version.cut('.')
-  (leading_number(major), leading_number(rest else ""))
-}
-
-fn leading_number(text: Str) -> Int { text[..text.bytes.skip(0, digits)].to_int() else 0 }
 
 fn holders_in(root: Node) -> List<Holder> {
   var holders = List<Holder>()

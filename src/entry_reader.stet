@@ -5,6 +5,7 @@
 
 import json { Member, Node }
 import ./json_parts { items_of }
+import ./nullable { Dialect, Marks, is_mark }
 import ./pointer { fragment_of, step }
 import ./syntax { Field, Limit, LimitValue, Limitable, Type, max_nesting }
 
@@ -21,15 +22,8 @@ const annotations: List<Text> = [
   "$comment", "$schema",
 ]
 
-// Swagger 2.0 has only the second.
-const nullable_spellings: List<Text> = ["nullable", "x-nullable"]
-
 pub fn is_annotation(keyword: Str) -> Bool {
-  annotations.has(keyword) or (keyword.starts_with("x-") and not nullable_spellings.has(keyword))
-}
-
-fn is_ignored(keyword: Str, value: Node) -> Bool {
-  is_annotation(keyword) or (nullable_spellings.has(keyword) and value.as_bool() == false)
+  annotations.has(keyword) or (keyword.starts_with("x-") and not is_mark(keyword))
 }
 
 pub type Reader {
@@ -39,8 +33,7 @@ pub type Reader {
   names: Map<Text, Text>,
   // Whether the document has half of a surrogate pair anywhere.
   has_half_pair: Bool,
-  // Whether the document is in a version of OpenAPI that no longer has `nullable`.
-  lacks_nullable: Bool,
+  dialect: Dialect,
   // Where the schema that's being read is.
   pointer: Text = "",
 }
@@ -49,15 +42,15 @@ pub fn Reader.new(
   take holders: Set<Text>,
   take names: Map<Text, Text>,
   has_half_pair: Bool,
-  lacks_nullable: Bool,
+  dialect: Dialect,
 ) -> Reader {
-  Reader { holders, names, has_half_pair, lacks_nullable }
+  Reader { holders, names, has_half_pair, dialect }
 }
 
 pub fn Reader.read_entry(edit self, pointer: Str, schema: Node) -> Type fails Stop {
   @pointer = pointer
   body = @read_schema(schema)
-  if body.is_deeper_than(max_nesting) { fail @stop_at(@keywords_of(schema).key_at(0)) }
+  if body.is_deeper_than(max_nesting) { fail @stop_at(@keywords_of(schema).0.key_at(0)) }
   body
 }
 
@@ -78,10 +71,11 @@ fn Reader.read_below(edit self, steps: Str, schema: Node) -> Type fails Stop {
 }
 
 fn Reader.read_schema(edit self, schema: Node) -> Type fails Stop {
-  keywords = @keywords_of(schema)
+  var (keywords, marks) = @keywords_of(schema)
+  marks.remove_if_read(edit keywords)
   if keywords.is_empty() { return :primitive(:any) }
-  if keywords.has("enum") or keywords.has("const") { return @read_enum(keywords) }
-  if keywords.has("type") { return @read_typed(keywords) }
+  if keywords.has("enum") or keywords.has("const") { return @read_enum(keywords, marks) }
+  if keywords.has("type") { return @read_typed(keywords, marks) }
 
   // Any other form has to stand alone.
   form = ["$ref", "allOf", "anyOf"].first_where(keyword => keywords.has(keyword))
@@ -118,65 +112,57 @@ fn is_type_null(schema: Node, read_as: Type) -> Bool {
   schema.at("type").as_text() == "null" and read_as is :primitive(:null)
 }
 
-fn Reader.keywords_of(self, schema: Node) -> Keywords fails Stop {
+fn Reader.keywords_of(self, schema: Node) -> (Keywords, Marks) fails Stop {
   from schema
 
-  var keywords = Keywords()
-  if schema.as_bool() == true { return keywords }
+  var keywords = Keywords(), marks = Marks.new(@dialect)
+  if schema.as_bool() == true { return (keywords, marks) }
 
   members = schema.as_object() else fail Stop { pointer: @pointer }
-  var is_nullable: Bool? = none
   for Member { name, value } in members {
     if @pointer.is_empty() and (name == "$id" or @holders.has(name)) { continue }
+    if is_annotation(name) { continue }
     if keywords.has(name) { fail @stop_at(name) }
-    if nullable_spellings.has(name) {
-      if is_nullable is not none and is_nullable != value.as_bool() { fail @stop_at(name) }
-      is_nullable = value.as_bool()
+    match marks.note(name, value) {
+      :keep => keywords[name] = value
+      :ignore => {}
+      :stop => fail @stop_at(name)
     }
-
-    if not is_ignored(name, value) { keywords[name] = value }
   }
 
-  keywords
+  (keywords, marks)
 }
 
 // Returns what `type` names, and whether null is added to that.
-fn Reader.declared_type(self, keywords: Keywords) -> (Kind, Bool) fails Stop {
-  for keyword in nullable_spellings {
-    if keywords.get(keyword) is some(value) and value.as_bool() != true { fail @stop_at(keyword) }
-  }
+fn Reader.declared_type(self, keywords: Keywords, marks: Marks) -> (Kind, Bool) fails Stop {
+  written = written_type(keywords["type"])
+  effect = marks.effect(type_refuses_null: written is some((named, false)) and named is not :null)
+  if effect is :stop(keyword) { fail @stop_at(keyword) }
 
-  (kind, lists_null) = @written_type(keywords)
-  if lists_null or kind is :null { return (kind, lists_null) }
-
-  spelling =
-    nullable_spellings.first_where(keyword => keywords.has(keyword)) else return (kind, false)
-
-  // The author may have meant what it used to mean, but a validator would ignore it.
-  if @lacks_nullable { fail @stop_at(spelling) }
-  (kind, true)
+  (kind, lists_null) = written else fail @stop_at("type")
+  (kind, lists_null or effect is :add_null)
 }
 
-// Returns what `type` names, and whether it lists null beside that.
-fn Reader.written_type(self, keywords: Keywords) -> (Kind, Bool) fails Stop {
-  written = keywords["type"]
+// Returns what `type` names, and whether it lists null beside that. Returns none if it
+// says anything else.
+fn written_type(written: Node) -> (Kind, Bool)? {
   names: List<Node> = if written.as_list() is none { [written] } else { items_of(written) }
   kinds = names.map(name => kind_named(name))
   match kinds {
     [some(kind)] => (kind, false)
     [some(kind), some(:null)] if kind is not :null => (kind, true)
     [some(:null), some(kind)] if kind is not :null => (kind, true)
-    else => fail @stop_at("type")
+    else => none
   }
 }
 
 // A value has to be allowed by each of `enum`, `const` and `type`.
-fn Reader.read_enum(self, keywords: Keywords) -> Type fails Stop {
+fn Reader.read_enum(self, keywords: Keywords, marks: Marks) -> Type fails Stop {
   form = if keywords.has("enum") { "enum" } else { "const" }
   var values = @values_of(keywords, form)
   if keywords.has("const") { values = values.intersection(@values_of(keywords, "const")) }
   if keywords.has("type") {
-    (kind, is_nullable) = @declared_type(keywords)
+    (kind, is_nullable) = @declared_type(keywords, marks)
     values.retain(value => if value is none {
       is_nullable or kind is :null
     } else {
@@ -185,9 +171,7 @@ fn Reader.read_enum(self, keywords: Keywords) -> Type fails Stop {
   }
 
   for keyword, _ in keywords {
-    is_read = keyword is "enum" | "const" | "type"
-      or (nullable_spellings.has(keyword) and keywords.has("type"))
-    if not is_read { fail @stop_at(keyword) }
+    if keyword is not "enum" | "const" | "type" { fail @stop_at(keyword) }
   }
 
   choices = values.filter_map(value => value)
@@ -213,8 +197,8 @@ fn Reader.values_of(self, keywords: Keywords, keyword: Str) -> Set<Text?> fails 
   values
 }
 
-fn Reader.read_typed(edit self, keywords: Keywords) -> Type fails Stop {
-  (kind, is_nullable) = @declared_type(keywords)
+fn Reader.read_typed(edit self, keywords: Keywords, marks: Marks) -> Type fails Stop {
+  (kind, is_nullable) = @declared_type(keywords, marks)
   var limits = List<Limit>()
   for keyword, written in keywords {
     if is_structural(keyword, kind) { continue }
@@ -246,7 +230,7 @@ fn is_structural(keyword: Str, kind: Kind) -> Bool {
     "type" => true
     "items" => kind is :array
     "properties" | "required" | "additionalProperties" => kind is :object
-    else => nullable_spellings.has(keyword)
+    else => false
   }
 }
 
