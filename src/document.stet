@@ -4,7 +4,8 @@ import graph
 import json { Doc, Member, Node }
 import scan { ParseError }
 import ./dangling { find_dangling }
-import ./entry_reader { Reader, Stop }
+import ./entry_reader { Facts, Reader, Stop }
+import ./holders { Holder, find_wrong_kind, holders_in, members_to_skip }
 import ./json_parts { members_of }
 import ./linker { wrapped_name }
 import ./nullable
@@ -51,78 +52,17 @@ const max_json_depth = 10_000
 
 data Entry { name: Str, pointer: Text, schema: Node }
 
-// A value that stands where entries belong, and the member of the root that it is or is in.
-data Holder { member: Str, pointer: Text, value: Node }
-
-// Null and `[]` are how some programs write an empty object.
-fn Holder.is_wrong_kind(self) -> Bool {
-  match @value.value() {
-    :object(_) | :null => false
-    :list(items) => items.count() > 0
-    else => true
-  }
-}
+// `stopped` has the pointer of what stopped it.
+type Reading = body(Type) | stopped(Text)
 
 pub fn read_document(text: Str, root_name: Str?) -> Imported fails DocumentError {
   parsed = parse_json(text)
   root = parsed.root()
   holders = holders_in(root)
-
-  // If the root has a name, it's listed as unread instead.
-  if root_name is none and find_wrong_kind(root, holders) is some(at) {
-    fail DocumentError.not_an_object(at)
-  }
-
-  if find_dangling(root) is some(at) { fail DocumentError.dangling_ref(at) }
+  check_document(root, root_name, holders)
 
   entries = entries_of(root, root_name, holders)
-  members = members_with_entries(holders)
-  names = Map<Text, Text>.of(entries, entry => (entry.pointer, entry.name))
-  has_half_pair = json.has_lone_surrogate(text)
-  dialect = nullable.dialect_of(root)
-  var reader = Reader.new(members, names, has_half_pair, dialect)
-  var readings = entries.map(entry => reading_of(edit reader, entry))
-
-  // `Schema.new` would refuse a circle. With no names to refer to, its entries stop at their
-  // `$ref`.
-  var nameless = Reader.new(members, Map(), has_half_pair, dialect)
-  for at, circle in circles_in(entries, readings) {
-    if circle is not none { readings[at] = reading_of(edit nameless, entries[at]) }
-  }
-
-  var definitions = List<Definition>(), unread = List<Unread>()
-  for at, reading in take readings {
-    name = entries[at].name
-    match take reading {
-      :body(body) => definitions.push(Definition { name, body })
-      :stopped(pointer) => {
-        definitions.push(Definition { name, body: :primitive(:any), is_distinct: true })
-        unread.push(Unread { name, pointer })
-      }
-    }
-  }
-
-  Imported { definitions, unread }
-}
-
-type Reading = body(Type) | stopped(Text)
-
-fn reading_of(edit reader: Reader, entry: Entry) -> Reading {
-  :body(reader.read_entry(entry.pointer, entry.schema) catch Stop(stop) {
-    return :stopped(stop.pointer)
-  })
-}
-
-// Returns a number for each entry that's in a circle such as `A = ?A`, and none for the others.
-fn circles_in(entries: [Entry], readings: [Reading]) -> List<Int?> {
-  names = Set<Str>.of(entries.map(entry => entry.name))
-  wraps = graph.Graph.of(readings, (edit edges, reading) => {
-    if reading is :body(body) and wrapped_name(body) is some(name) {
-      edges.add(names.position(name) else panic("a reference that's read is to an entry"))
-    }
-  })
-
-  wraps.cycles()
+  imported_from(entries, read_entries(entries, facts_about(text, root, holders)))
 }
 
 // A repeated name is allowed here, so that it only costs the entry that it's in.
@@ -140,38 +80,13 @@ fn parse_json(text: Str) -> Doc fails DocumentError {
 // The json module ends some of its messages with a place, and a ParseError gives its own.
 fn without_place(message: Str) -> Str { message.cut_text(" at byte ").0.cut_text(" at line ").0 }
 
-fn holders_in(root: Node) -> List<Holder> {
-  var holders = List<Holder>()
-  for Member { name, value } in members_of(root) {
-    if name == "components" and value.as_object() is some(parts) {
-      for part in parts {
-        if part.name != "schemas" { continue }
-        holders.push(Holder { member: name, pointer: "/components/schemas", value: part.value })
-      }
-    } else if name is "$defs" | "definitions" | "components" {
-      holders.push(Holder { member: name, pointer: "/{name}", value })
-    }
+fn check_document(root: Node, root_name: Str?, holders: [Holder]) fails DocumentError {
+  // If the root has a name, it's listed as unread instead.
+  if root_name is none and find_wrong_kind(root, holders) is some(at) {
+    fail DocumentError.not_an_object(at)
   }
 
-  holders
-}
-
-// Returns the pointer of the first value that ought to hold entries, and can't.
-fn find_wrong_kind(root: Node, holders: [Holder]) -> Text? {
-  if root.value() is not :object(_) | :bool(_) { return "" }
-  holders.first_where(holder => holder.is_wrong_kind())?.pointer
-}
-
-// Returns the members that the root is read without. One with a copy of the wrong kind isn't among
-// them, so that it leaves the root unread.
-fn members_with_entries(holders: [Holder]) -> Set<Text> {
-  var members = Set<Text>(), spoiled = Set<Text>()
-  for holder in holders {
-    if holder.value.as_object() is not none { members.add(holder.member) }
-    if holder.is_wrong_kind() { spoiled.add(holder.member) }
-  }
-
-  members.difference(spoiled)
+  if find_dangling(root) is some(at) { fail DocumentError.dangling_ref(at) }
 }
 
 fn entries_of(root: Node, root_name: Str?, holders: [Holder]) -> List<Entry> fails DocumentError {
@@ -190,4 +105,62 @@ fn entries_of(root: Node, root_name: Str?, holders: [Holder]) -> List<Entry> fai
   }
 
   entries
+}
+
+fn facts_about(text: Str, root: Node, holders: [Holder]) -> Facts {
+  Facts {
+    members_to_skip: members_to_skip(holders),
+    has_half_pair: json.has_lone_surrogate(text),
+    dialect: nullable.dialect_of(root),
+  }
+}
+
+fn read_entries(entries: [Entry], facts: Facts) -> List<Reading> {
+  var reader = Reader.new(facts, Map<Text, Text>.of(entries, entry => (entry.pointer, entry.name)))
+  var readings = entries.map(entry => reading_of(edit reader, entry))
+  stop_circles(entries, edit readings, facts)
+  readings
+}
+
+fn reading_of(edit reader: Reader, entry: Entry) -> Reading {
+  :body(reader.read_entry(entry.pointer, entry.schema) catch Stop(stop) {
+    return :stopped(stop.pointer)
+  })
+}
+
+// Leaves each entry of a circle unread, since `Schema.new` would refuse it. To find the `$ref` to
+// blame, it's read again by a reader that knows no names, and so stops there.
+fn stop_circles(entries: [Entry], edit readings: List<Reading>, facts: Facts) {
+  var nameless = Reader.new(facts, Map())
+  for at, circle in circles_in(entries, readings) {
+    if circle is not none { readings[at] = reading_of(edit nameless, entries[at]) }
+  }
+}
+
+// Returns a number for each entry that's in a circle such as `A = ?A`, and none for the others.
+fn circles_in(entries: [Entry], readings: [Reading]) -> List<Int?> {
+  names = Set<Str>.of(entries.map(entry => entry.name))
+  wraps = graph.Graph.of(readings, (edit edges, reading) => {
+    if reading is :body(body) and wrapped_name(body) is some(name) {
+      edges.add(names.position(name) else panic("a reference that's read is to an entry"))
+    }
+  })
+
+  wraps.cycles()
+}
+
+fn imported_from(entries: [Entry], take readings: List<Reading>) -> Imported {
+  var definitions = List<Definition>(), unread = List<Unread>()
+  for at, reading in take readings {
+    name = entries[at].name
+    match take reading {
+      :body(body) => definitions.push(Definition { name, body })
+      :stopped(pointer) => {
+        definitions.push(Definition { name, body: :primitive(:any), is_distinct: true })
+        unread.push(Unread { name, pointer })
+      }
+    }
+  }
+
+  Imported { definitions, unread }
 }

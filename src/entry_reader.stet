@@ -26,25 +26,25 @@ pub fn is_annotation(keyword: Str) -> Bool {
   annotations.has(keyword) or (keyword.starts_with("x-") and not is_mark(keyword))
 }
 
-pub type Reader {
-  // The members of the root that hold entries.
-  holders: Set<Text>,
-  // The name of the entry at each pointer that a `$ref` may have.
-  names: Map<Text, Text>,
+// What has to be known of a whole document to read any entry of it.
+pub data Facts {
+  // The members of the root that hold entries, and so aren't among its keywords.
+  members_to_skip: Set<Text>,
   // Whether the document has half of a surrogate pair anywhere.
   has_half_pair: Bool,
   dialect: Dialect,
+}
+
+pub type Reader {
+  facts: Facts,
+  // The name of the entry at each pointer that a `$ref` may have.
+  names: Map<Text, Text>,
   // Where the schema that's being read is.
   pointer: Text = "",
 }
 
-pub fn Reader.new(
-  take holders: Set<Text>,
-  take names: Map<Text, Text>,
-  has_half_pair: Bool,
-  dialect: Dialect,
-) -> Reader {
-  Reader { holders, names, has_half_pair, dialect }
+pub fn Reader.new(take facts: Facts, take names: Map<Text, Text>) -> Reader {
+  Reader { facts, names }
 }
 
 pub fn Reader.read_entry(edit self, pointer: Str, schema: Node) -> Type fails Stop {
@@ -57,7 +57,9 @@ pub fn Reader.read_entry(edit self, pointer: Str, schema: Node) -> Type fails St
 fn Reader.stop_at(self, keyword: Str) -> Stop { Stop { pointer: @pointer + step(keyword) } }
 
 // Every half of a surrogate pair is read as U+FFFD, so two strings that differ could look alike.
-fn Reader.may_be_garbled(self, text: Str) -> Bool { @has_half_pair and text.contains("\u{fffd}") }
+fn Reader.may_be_garbled(self, text: Str) -> Bool {
+  @facts.has_half_pair and text.contains("\u{fffd}")
+}
 
 // Reads a schema that's some steps below the current one.
 fn Reader.read_below(edit self, steps: Str, schema: Node) -> Type fails Stop {
@@ -115,12 +117,12 @@ fn is_type_null(schema: Node, read_as: Type) -> Bool {
 fn Reader.keywords_of(self, schema: Node) -> (Keywords, Marks) fails Stop {
   from schema
 
-  var keywords = Keywords(), marks = Marks.new(@dialect)
+  var keywords = Keywords(), marks = Marks.new(@facts.dialect)
   if schema.as_bool() == true { return (keywords, marks) }
 
   members = schema.as_object() else fail Stop { pointer: @pointer }
   for Member { name, value } in members {
-    if @pointer.is_empty() and (name == "$id" or @holders.has(name)) { continue }
+    if @pointer.is_empty() and (name == "$id" or @facts.members_to_skip.has(name)) { continue }
     if is_annotation(name) { continue }
     if keywords.has(name) { fail @stop_at(name) }
     match marks.note(name, value) {
