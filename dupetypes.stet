@@ -157,7 +157,7 @@ pub fn Schema.duplicates(self) -> List<List<Text>> {
     }
 
     invariant every earlier in @definitions[..done] {
-      groups.get(@shape_of(earlier)) is some(names) and names.has(earlier.name)
+      groups.get(@shape_named(earlier.name)) is some(names) and names.has(earlier.name)
     }
 
     invariant every shape, names in groups {
@@ -166,7 +166,7 @@ pub fn Schema.duplicates(self) -> List<List<Text>> {
       }
     }
 
-    groups.get_or_insert(@shape_of(definition), []).push(definition.name)
+    groups.get_or_insert(@shape_of(definition.name), []).push(definition.name)
   }
 
   groups.values().filter(names => names.size > 1)
@@ -181,8 +181,8 @@ pub fn Schema.canonical_text(self, name: Str) -> Text fails UnknownType {
 }
 
 fn Schema.canonical_definitions(self, name: Str) -> List<Definition> fails UnknownType {
-  shape = @shapes.shape_of[@root(name)]
-  canonical.canonical_definitions(numbering.numbered_from(@shapes.graph, shape))
+  if not @has(name) { fail UnknownType { name } }
+  canonical.canonical_definitions(numbering.numbered_from(@shapes.graph, @shape_of(name)))
 }
 
 // Returns a shortest path to where two types differ, or none if they have the same shape.
@@ -219,6 +219,12 @@ pub spec fn Schema.differ_at(self, left: Str, right: Str, path: [Step]) -> Bool 
     and difference.differ_at(@linked.graph, one, other, path)
 }
 
+// The number of a type's shape, for claims. The code has `shape_of`, which is kept apart from this
+// so that one slip can't change both.
+spec fn Schema.shape_named(self, name: Str) -> Size {
+  if @linked.roots.get(name) is some(root) { @shapes.shape_of[root] } else { 0 }
+}
+
 // `renames` leads from every old name to its name in the new schema, which may be the same.
 pub data Merged { schema: Schema, renames: Map<Text, Text> }
 
@@ -233,8 +239,7 @@ pub fn Schema.merge_preferring(self, preferred: [Text]) -> Merged fails UnknownT
   @merge_with(preferred)
 }
 
-fn Schema.shape_of(self, definition: Definition) -> Size {
-  @shapes.shape_of[@linked.roots[definition.name]]
-}
+// The schema has to define the name.
+fn Schema.shape_of(self, name: Str) -> Size { @shapes.shape_of[@linked.roots[name]] }
 
 fn Schema.root(self, name: Str) -> Size { @linked.roots.get(name) else fail UnknownType { name } }

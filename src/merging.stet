@@ -111,7 +111,12 @@ fn Schema.merge_with(self, preferred: [Text]) -> Merged {
 
     if renames[definition.name] == definition.name {
       // An alias can't keep its own body, since it would come to refer to itself.
-      source = if definition.is_alias() { originals[@shape_of(definition)] } else { definition }
+      source = if definition.is_alias() {
+        originals[@shape_of(definition.name)]
+      } else {
+        definition
+      }
+
       kept.push(renaming.renamed(Definition { ..definition, body: source.body }, renames))
     }
   }
@@ -140,7 +145,7 @@ fn Schema.originals(self) -> Map<Size, read Definition> {
   var originals = Map<Size, read Definition>()
   for definition in @definitions {
     if not definition.is_alias() {
-      _ = originals.get_or_insert(@shape_of(definition), definition)
+      _ = originals.get_or_insert(@shape_of(definition.name), definition)
     }
   }
 
@@ -180,21 +185,22 @@ fn Schema.kept_names(
   claim every name, _ in result { @has(name) }
   claim @keeps_earliest(preferred, result)
 
-  favorites = @favorites(preferred)
+  preferred_for = @preferred_by_shape(preferred)
   var renames = Map<Text, Text>()
   for done, definition in @definitions {
     invariant every earlier in @definitions[..done] {
-      originals.get(@shape_of(earlier)) is some(original)
-        and renames.get(earlier.name) == kept_name(original, favorites.get(@shape_of(earlier)))
+      originals.get(@shape_named(earlier.name)) is some(original)
+        and renames.get(earlier.name)
+          == kept_name(original, preferred_for.get(@shape_named(earlier.name)))
     }
 
-    shape = @shape_of(definition)
-    renames[definition.name] = kept_name(originals[shape], favorites.get(shape))
+    shape = @shape_of(definition.name)
+    renames[definition.name] = kept_name(originals[shape], preferred_for.get(shape))
   }
 
   prove every name in preferred {
     originals.get(@shape_named(name)) is some(original)
-      and renames.get(name) == kept_name(original, favorites.get(@shape_named(name)))
+      and renames.get(name) == kept_name(original, preferred_for.get(@shape_named(name)))
       and @is_like(original.name, self, name)
   }
 
@@ -202,14 +208,14 @@ fn Schema.kept_names(
 }
 
 // A distinct type's name is part of its shape, so no alias can take its place.
-fn kept_name(original: Definition, favorite: Str?) -> Str {
-  if original.is_distinct { original.name } else { favorite else original.name }
+fn kept_name(original: Definition, preferred: Str?) -> Str {
+  if original.is_distinct { original.name } else { preferred else original.name }
 }
 
 // Returns the name that's listed first for each shape, if any is.
-fn Schema.favorites(self, preferred: [Text]) -> Map<Size, Str> {
-  claim every shape, favorite in result {
-    preferred.has(favorite) and @has(favorite) and @shape_named(favorite) == shape
+fn Schema.preferred_by_shape(self, preferred: [Text]) -> Map<Size, Str> {
+  claim every shape, first in result {
+    preferred.has(first) and @has(first) and @shape_named(first) == shape
   }
 
   claim every at, name in preferred {
@@ -218,22 +224,20 @@ fn Schema.favorites(self, preferred: [Text]) -> Map<Size, Str> {
         or any earlier in preferred[..at] { @is_like(earlier, self, name) })
   }
 
-  var favorites = Map<Size, Str>()
+  var by_shape = Map<Size, Str>()
   for done, name in preferred {
-    invariant every shape, favorite in favorites {
-      any at in 0..done { preferred[at] == favorite }
-        and @has(favorite)
-        and @shape_named(favorite) == shape
+    invariant every shape, first in by_shape {
+      any at in 0..done { preferred[at] == first } and @has(first) and @shape_named(first) == shape
     }
 
     invariant every at, listed in preferred[..done] {
       @has(listed)
-        and (favorites.get(@shape_named(listed)) == listed
+        and (by_shape.get(@shape_named(listed)) == listed
           or any earlier in preferred[..at] { @is_like(earlier, self, listed) })
     }
 
-    _ = favorites.get_or_insert(@shapes.shape_of[@linked.roots[name]], name)
+    _ = by_shape.get_or_insert(@shape_of(name), name)
   }
 
-  favorites
+  by_shape
 }

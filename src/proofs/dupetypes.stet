@@ -54,10 +54,6 @@ pub proof fn other_shapes_have_other_definitions(
   }
 }
 
-spec fn Schema.shape_named(self, name: Str) -> Size {
-  if @linked.roots.get(name) is some(root) { @shapes.shape_of[root] } else { 0 }
-}
-
 proof fn shapes_compare_as_names_do(left: Schema, one: Text, right: Schema, other: Text) {
   require left.linked.roots.has(one), right.linked.roots.has(other)
 
