@@ -1,9 +1,94 @@
 # dupetypes
 Schemas gathered from many services often define one shape under several names. This Stet package
-finds those definitions, even through mutual recursion, and merges them. You get a smaller schema, a
-renaming table, a canonical text for each type, and a path to where any two types differ.
+finds those definitions, even through mutual recursion, and merges them. You get a smaller schema, and a
+renaming table that leads from every old name to the one that was kept.
 
-Add it with `stet add DIR local/dupetypes`, where DIR is this folder.
+This program gathers two services' schemas, merges them, and uses the renaming table.
+
+```stet
+import local/dupetypes { Schema, parse_definitions, with_prefix }
+
+fn main() {
+  billing = parse_definitions("""
+    Address = \{ city: text, zip: int }
+    Customer = \{ home: Address, referrer: ?Customer }
+    """)
+  shipping = parse_definitions("""
+    Place = \{ zip: int, city: text }
+    Account = \{ referrer: ?Account, home: Place }
+    Parcel = \{ to: Account, grams: int }
+    """)
+
+  // A prefix keeps one service's names from clashing with the other's.
+  schema = Schema.new(with_prefix("billing.", billing) + with_prefix("shipping.", shipping))
+  merged = schema.merge()
+  Console.print("{merged.schema}")
+
+  for old_name, new_name in merged.renames {
+    if old_name != new_name { Console.print("{old_name} is now {new_name}") }
+  }
+}
+```
+
+It prints the merged schema, and then the names that changed.
+
+```text
+billing.Address = { city: text, zip: int }
+billing.Customer = { home: billing.Address, referrer: ?billing.Customer }
+shipping.Parcel = { to: billing.Customer, grams: int }
+
+shipping.Place is now billing.Address
+shipping.Account is now billing.Customer
+```
+
+To run it, make a project and add this package to it, where DIR is this folder.
+
+```sh
+stet new app tool empty
+cd app
+stet add DIR local/dupetypes
+```
+
+Then save the program as src/main.stet, and run `stet run src/main.stet`. If your services publish JSON
+Schema or OpenAPI, `read_json_schema` takes the place of `parse_definitions`. A longer example takes its
+schemas from files, and you can run it in this folder with `stet run demo/main.stet`.
+
+## Terms
+- A **definition** gives a name to a type, and a **schema** is a list of definitions that refer only to
+  each other.
+- Two types have one **shape** if they unroll into the same tree, whatever their names and the order of
+  their fields, cases and choices. Definitions of one shape are **duplicates**.
+- A **distinct** type, such as `distinct UserId = int`, is one that you want kept apart. It accepts what
+  its body does, but its name is part of its shape. So it's never merged away, and `[UserId]` is never
+  merged with `[OrderId]`.
+- A **bare alias**, such as `A = B`, is a definition that isn't distinct, and whose body is just a name.
+  It has the shape of the type that it names.
+- A type's **canonical text** describes its shape, and leaves out the names of all but distinct types.
+- An **entry** is one of the named schemas in a JSON Schema or OpenAPI document. It's **unread** if it
+  says something that this package can't express, and it then becomes a distinct type that accepts anything.
+
+## Calls
+| Call | What it does |
+|-|-|
+| `parse(text)` | It reads a whole schema. Printing a schema gives such text. |
+| `parse_definitions(text)` | It reads definitions that may refer to others. You can also build a `Definition` as data (src/syntax.stet). |
+| `read_json_schema(text, root_name)` | It reads a JSON Schema or OpenAPI document into `definitions`, and lists the `unread` entries. `root_name` is optional. |
+| `with_prefix(prefix, definitions)` | It renames one service's types, so that they don't clash with another's. |
+| `Schema.new(definitions)` | It checks the definitions, and works out their shapes. |
+| `schema.definitions`, `schema.has(name)` | They say what the schema defines. |
+| `schema.duplicates()` | It lists the groups of names that have one shape. |
+| `schema.merge()` | It returns a `schema` with one definition of each shape, and `renames`, which has every old name. It can't fail. |
+| `schema.merge_preferring(names)` | It merges too, but keeps the earliest of `names` in each group. |
+| `schema.canonical_text(name)` | It returns text that's equal for equal shapes, even in different schemas. The text parses as a schema whose first definition is that type. |
+| `schema.difference(left, right)` | It returns a shortest `path` to where two of the schema's types differ, and what each has there. It returns none if they have one shape. |
+| `schema.accepts(name, value)` | It says whether a `json.Tree` is a value of the type. |
+
+Bad text fails with a `ParseError`, which has a line and a column. A `SchemaError` means a name that's
+undefined or defined twice, a member or a limit that's listed twice, a circle such as `A = ?A`, or a
+definition that's nested more than 1000 levels deep. Asking about a name that the schema lacks fails
+with `UnknownType`.
+
+This program compares types without merging them.
 
 ```stet
 import local/dupetypes
@@ -13,12 +98,9 @@ fn main() {
     Tree = \{ label: text, children: [Tree] }
     Node = \{ children: [\{ label: text, children: [Node] }], label: text }
     Menu = \{ label: text, children: [\{ label: int, children: [Menu] }] }
-    distinct Outline = Node
     """)
 
-  merged = schema.merge()
-  Console.print("{merged.schema}")  // Tree, Menu, and distinct Outline = Tree
-  Console.print(merged.renames["Node"])  // Tree
+  Console.print("{schema.duplicates()}")  // [["Tree", "Node"]]
   Console.print(schema.canonical_text("Node"))  // T0 = { children: [T0], label: text }
 
   if schema.difference("Tree", "Menu") is some(difference) {
@@ -27,8 +109,31 @@ fn main() {
 }
 ```
 
-demo/main.stet gathers two services' schemas from files. To build it, run
-`stet build demo/main.stet -o tmp/demo`.
+## Types
+A definition is `Name = type`, or `distinct Name = type`. A comment starts with `#`. A name is made of
+ASCII letters, digits, `_` and `.`, or else is a JSON string. The table's last column shows how
+`difference` writes a step into such a type.
+
+| Type | The JSON values that it accepts | Its step in a path |
+|-|-|-|
+| `any`, `null`, `bool`, `number`, `text` | Any value, or any of that kind | |
+| `int` | A number that's written with no fraction or exponent | |
+| `enum { red, green }` | One of those strings | |
+| `?T` | null, or a T | `!` |
+| `[T]` | An array of Ts | `[]` |
+| `(A, B)` | An array of an A and a B | `[0]`, `[1]` |
+| `map<T>` | An object whose values are Ts | `{}` |
+| `{ a: A, b?: B }` | An object with `a`, perhaps `b`, and nothing else | `.a`, `.b` |
+| `{ a: A, *: T }` | An object with `a`, and any other members that are Ts | `.a`, `{}` |
+| `variant { a: A, b: B }` | An object with just one of those members | `:a`, `:b` |
+| `text<format: "uuid">`, `[T]<minItems: 1>` | What it accepts without its limits | `[]`, for a list |
+| `Name` | What that definition accepts | |
+
+`{ *: T }` has the shape of `map<T>`.
+
+Limits may follow `text`, `int`, `number` or a list. Each has a name, listed once, and a JSON string,
+number or boolean. They're part of a type's shape, in any order, and numbers are compared as written, so
+`1` isn't `1.0`. **Checking a value ignores limits:** `text<maxLength: 1>` accepts `"abc"`.
 
 ## Choosing which names are kept
 `merge` keeps the first of each group of duplicates that isn't a bare alias. To choose for yourself, give
@@ -55,7 +160,8 @@ fn main() {
   `merge` does it. The list never changes which definitions are merged with each other.
 - The kept definition stays at its own place, with its own body and order of fields. A bare alias such as
   `A = B` takes the body of the definition that `merge` would keep. References are rewritten in both.
-- **A distinct type keeps its name even if you prefer an alias of it.** So does an unread entry (below).
+- **A distinct type keeps its name even if you prefer an alias of it.** So does an unread entry. The
+  call still succeeds.
 - Names include any prefix. If the schema lacks one, the call fails with an `UnknownType` that gives the
   first such name.
 
@@ -86,8 +192,8 @@ fn main() {
 
 Each entry of `$defs`, `definitions` or `components.schemas` becomes a definition named by its key, in
 the document's order. If you name the root, it's the first entry, and `#` refers to it. Keywords mean
-what they do in JSON Schema 2020-12, except that `1.0` isn't an integer. If a document repeats `$defs`,
-`definitions`, `components` or its `schemas`, every copy counts, and a reference may point into any.
+what they do in JSON Schema 2020-12, except that `1.0` and `1e3` aren't integers. If a document repeats
+`$defs`, `definitions`, `components` or its `schemas`, the entries of every copy are read.
 
 | In the document | It's read as |
 |-|-|
@@ -114,7 +220,7 @@ These are ignored: `title`, `description`, `default`, `example`, `examples`, `de
 
 An entry that holds anything else, such as `oneOf`, a reference to another file or `properties` without
 `type`, is unread. It becomes `distinct Name = any`, so it accepts every value, and only a bare
-reference to it is ever merged with it. Entries that refer to it are still read. `unread` lists each
+alias of it is ever merged with it. Entries that refer to it are still read. `unread` lists each
 one's `name`, with the JSON `pointer` of a keyword that stopped it. NOTES.md has the odd cases.
 
 The call fails with a `DocumentError`, which says where, if the text isn't JSON, if a `$ref` that begins
@@ -123,56 +229,7 @@ that's over 1 GiB, or over 10,000 levels deep.
 
 With no name for the root, it also fails if the document is neither an object nor a boolean, or if
 `$defs`, `definitions`, `components` or its `schemas` isn't an object. Null or `[]` there holds no
-entries, and passes. If the root has a name, the root is listed as unread instead.
-
-## Calls
-| Call | What it does |
-|-|-|
-| `parse(text)` | Reads a whole schema. Printing a schema gives such text. |
-| `parse_definitions(text)` | Reads definitions that may refer to others. You can also build a `Definition` as data (src/syntax.stet). |
-| `read_json_schema(text, root_name)` | Reads a JSON Schema or OpenAPI document into `definitions`, and lists the `unread` entries. `root_name` is optional. |
-| `with_prefix(prefix, definitions)` | Renames one service's types, so that they don't clash with another's. |
-| `Schema.new(definitions)` | Checks the definitions, and works out their shapes. |
-| `schema.definitions`, `schema.has(name)` | Say what it defines. |
-| `schema.duplicates()` | Lists the groups of names that have one shape. |
-| `schema.merge()` | Returns a `schema` with one definition of each shape, and `renames`, which has every old name. |
-| `schema.merge_preferring(names)` | Does the same, but keeps the earliest of `names` in each group. |
-| `schema.canonical_text(name)` | Returns text that's equal for equal shapes, even in different schemas. It parses as a schema whose first definition is that type. |
-| `schema.difference(left, right)` | Returns a shortest `path` to where two types differ, and what each has there. It's none if they have one shape. |
-| `schema.accepts(name, value)` | Says whether a `json.Tree` is a value of the type. |
-
-Bad text fails with a `ParseError`, which has a line and a column. A `SchemaError` means a name that's
-undefined or defined twice, a member or a limit that's listed twice, a circle such as `A = ?A`, or a
-definition that's nested more than 1000 levels deep. Asking about a name that the schema lacks fails
-with `UnknownType`.
-
-## Types
-A definition is `Name = type`, or `distinct Name = type`. A comment starts with `#`. A name is made of
-ASCII letters, digits, `_` and `.`, or else is a JSON string.
-
-| Type | The JSON values that it accepts | Its step in a path |
-|-|-|-|
-| `any`, `null`, `bool`, `number`, `text` | Any value, or any of that kind | |
-| `int` | A number that's written with no fraction or exponent | |
-| `enum { red, green }` | One of those strings | |
-| `?T` | null, or a T | `!` |
-| `[T]` | An array of Ts | `[]` |
-| `(A, B)` | An array of an A and a B | `[0]`, `[1]` |
-| `map<T>` | An object whose values are Ts | `{}` |
-| `{ a: A, b?: B }` | An object with `a`, perhaps `b`, and nothing else | `.a`, `.b` |
-| `{ a: A, *: T }` | An object with `a`, and any other members that are Ts | `.a`, `{}` |
-| `variant { a: A, b: B }` | An object with just one of those members | `:a`, `:b` |
-| `text<format: "uuid">`, `[T]<minItems: 1>` | What it accepts without its limits | `[]`, for a list |
-| `Name` | What that definition accepts | |
-
-Two types have one shape if they unroll into the same tree, whatever their names and the order of their
-fields, cases and choices. A distinct type accepts what its body does, but its name is part of its
-shape. So it's never merged away, and `[UserId]` is never merged with `[OrderId]`.
-`{ *: T }` has the shape of `map<T>`.
-
-Limits may follow `text`, `int`, `number` or a list. Each has a name, listed once, and a JSON string,
-number or boolean. They're part of a type's shape, in any order, and numbers are compared as written, so
-`1` isn't `1.0`. **Checking a value ignores limits:** `text<maxLength: 1>` accepts `"abc"`.
+entries, and passes. If the root has a name, those faults leave the root unread, and don't fail the call.
 
 ## What's proved
 The proofs start from a list of `Definition`s, so they don't cover reading or printing text, or reading
@@ -207,26 +264,29 @@ those checks always pass. If one failed, the call would panic, and not return a 
 - **`difference` returns a path for any two types of different shapes.** It can be followed in both
   types, and they differ at its end. If it returns none, the two accept the same values.
 
-The claims are in dupetypes.stet, proved.stet and src/proofs/dupetypes.stet. Their terms are defined in
-src/spelling.stet, src/sameness.stet and src/meaning.stet.
+The claims are in dupetypes.stet, src/merging.stet, proved.stet and src/proofs/dupetypes.stet. Their
+terms are defined beside them, and in src/spelling.stet, src/sameness.stet and src/meaning.stet.
+`stet prove` checks them.
 
 ## What's only tested
-These are tested by examples, and on random schemas, mostly against slow, plain models (tests/):
-- Reading and printing text, and `with_prefix`.
-- All of `read_json_schema`, including its rules. Entries that accept different values in their
+The rest is tested by examples, and on random schemas, mostly against the slow, plain models in tests/.
+`stet test --scripts` runs the tests.
+- Reading text, printing it and `with_prefix` are only tested.
+- So is all of `read_json_schema`, including its rules. Entries that accept different values in their
   documents are never merged, even if they differ only on null. A type that reaches no limit and no unread
   entry accepts exactly the values that its entry does, and any other accepts at least those. When the
   call succeeds, every entry has become a definition, and every reference that was read leads to the entry
   that it names.
-- That valid definitions are accepted, that invalid ones get the right error, and that no call panics.
+- Tests check that valid definitions are accepted, invalid ones get the right error, and no call panics.
   The exception is data that's built in code, far deeper than text or JSON can be read. At a million
   levels, a value overflows the stack in `accepts`, and a bare `Definition` can when it's printed or
   given a prefix.
-- That other type names, another order of members or unrolled recursion leave a type's shape the same.
-- Which name a merge keeps of a group with no listed name, how the kept body is written, and the order
-  of definitions, fields and groups.
-- The layout of canonical text, and that it reads back as the same type.
-- That a path is a shortest one, how it's printed, and the words that describe its end.
+- They check that other type names, another order of members or unrolled recursion leave a type's shape
+  the same.
+- They check which name a merge keeps of a group with no listed name, how the kept body is written, and
+  the order of definitions, fields and groups.
+- They check the layout of canonical text, and that it reads back as the same type.
+- They check that a path is a shortest one, how it's printed, and the words that describe its end.
 
 The speed below isn't proved either. Some tests are large enough to fail if finding shapes, `difference`
 or `accepts` turns quadratic. The scripts in test/ print their times without judging them.
